@@ -1,0 +1,21 @@
+# Notes
+
+## Open questions about the spec
+- **Do repeaters count as one source before anyone has shown that they are repeating?** Here they
+  don't. The magistrate knows only what has been brought out in court, so a witness who hasn't been
+  asked is taken to speak from their own knowledge. Toppling works the same way. Otherwise the
+  judgment would rest on facts that aren't in the record, and questioning would matter much less.
+- **May the advocate's time be limited?** The spec is silent. Without a limit, trying every ground
+  on every statement always wins, so the court rises for tea. The limit ends the hearing, and never
+  turns down an objection that has been made.
+
+## Rules that must always hold
+1. The goose is judged only on statements that are still in the record.
+2. Witnesses who are shown to be repeating one person's account count as one source, and one source
+   never convicts her.
+3. My objection is upheld exactly when its ground applies to what has been brought out in court.
+4. When a statement is struck, whatever is shown to be built on it falls too, and nothing else does.
+   What has left the record never comes back.
+5. The court learns how a witness knows something only when I ask.
+6. Every trial can be won in the time allowed, and none is won by doing nothing.
+7. A slip of the keyboard never costs me anything.
