@@ -1,0 +1,137 @@
+// What has been brought out in court, and the rulings on it. Nothing here can see a trial's script,
+// so no ruling can depend on something that a witness hasn't said yet.
+import ./village { Villager }
+
+pub type Side = accusing | defending
+
+pub data Statement {
+  witness: Villager,
+  count: Size,  // The position of the count of the charge that this bears on.
+  side: Side = :accusing,
+  words: Text,
+}
+
+// How a witness knows what they claim. A number is the position of an earlier statement.
+pub type Basis =
+  | saw
+  | repeated(Size)
+  | rumor(Villager)  // They were told by someone who isn't in court.
+  | guessed
+  | reasoned(Size)
+
+// Something that kept anyone at `place` from seeing what happened.
+pub data Obstacle { place: Text, reason: Text }
+
+// What an eyewitness adds when pressed.
+pub data Particulars {
+  place: Text,
+  other_day: Text? = none,     // When they saw it, if that wasn't the day of the charge.
+  obstacle: Obstacle? = none,  // This may be in another witness's way, or in their own.
+}
+
+pub table Ground | meaning: Str {
+  hearsay        | "the witness only had it from somebody else"
+  guesswork      | "the witness only assumed it"
+  blind          | "the eyewitness was somewhere with no view, as they or another have let slip"
+  stale          | "the eyewitness saw it on some other day"
+}
+
+// A statement, and what has come out about it so far.
+pub data Entry {
+  statement: Statement,
+  basis: Basis? = none,
+  particulars: Particulars? = none,
+  struck_for: Ground? = none,
+}
+
+fn Entry.shows_no_view_from(self, place: Str) -> Bool {
+  @particulars is some(given) and given.obstacle is some(obstacle) and obstacle.place == place
+}
+
+pub type Record { pub readonly entries: List<Entry> }
+  claim every entry in @entries {
+    if entry.particulars is not none { entry.basis == :saw }
+  }
+
+pub fn Record.new(statements: [Statement]) -> Record {
+  claim result.entries.size == statements.size
+  claim every at, entry in result.entries { entry == Entry { statement: statements[at] } }
+
+  Record { entries: statements.map(statement => Entry { statement }) }
+}
+
+pub fn Record.note_basis(edit self, at: Size, basis: Basis) {
+  require at < @entries.size and @entries[at].basis is none
+  claim @changes_only(old self, at)
+  claim @entries[at] == Entry { ..old @entries[at], basis }
+
+  @entries[at].basis = basis
+}
+
+pub fn Record.note_particulars(edit self, at: Size, take particulars: Particulars) {
+  require at < @entries.size and @entries[at].basis == :saw and @entries[at].particulars is none
+  claim @changes_only(old self, at)
+  claim @entries[at] == Entry { ..old @entries[at], particulars }
+
+  @entries[at].particulars = particulars
+}
+
+spec fn Record.changes_only(self, before: Record, at: Int) -> Bool {
+  @entries.size == before.entries.size
+    and every other in 0..@entries.size { other == at or @entries[other] == before.entries[other] }
+}
+
+// Returns the position of a statement whose witness has said that `place` had no view.
+pub fn Record.find_obstacle(self, place: Str) -> Size? {
+  @entries.find_where(entry => entry.shows_no_view_from(place))
+}
+
+// The court's list of grounds, for the claim on `object`.
+spec fn Record.ground_applies(self, entry: Entry, ground: Ground) -> Bool {
+  match ground {
+    :hearsay => entry.basis is some(:repeated(_) | :rumor(_))
+    :guesswork => entry.basis is some(:guessed)
+    :stale => entry.particulars is some(own) and own.other_day is not none
+    :blind => entry.particulars is some(own) and any other in @entries {
+      other.particulars is some(theirs)
+        and theirs.obstacle is some(obstacle)
+        and obstacle.place == own.place
+    }
+  }
+}
+
+fn Record.upholds(self, entry: Entry, ground: Ground) -> Bool {
+  basis = entry.basis else return false
+  match basis {
+    :repeated(_) | :rumor(_) => ground == :hearsay
+    :guessed => ground == :guesswork
+    :reasoned(_) => false
+    :saw => {
+      particulars = entry.particulars else return false
+      match ground {
+        :blind => @find_obstacle(particulars.place) is not none
+        :stale => particulars.other_day is not none
+        :hearsay | :guesswork => false
+      }
+    }
+  }
+}
+
+// Rules on an objection, and returns true if it's upheld. Only this can strike a statement.
+pub fn Record.object(edit self, at: Size, ground: Ground) -> Bool {
+  require at < @entries.size and @entries[at].struck_for is none
+  claim result == (old self).ground_applies(old @entries[at], ground)
+  claim @changes_only(old self, at)
+  claim if result {
+    @entries[at] == Entry { ..old @entries[at], struck_for: ground }
+  }
+
+  claim if not result { self == old self }
+
+  // No witness is silenced before they've been asked, or for honestly reasoning from the record.
+  claim if old @entries[at].basis is none | some(:reasoned(_)) { not result }
+
+  if not @upholds(@entries[at], ground) { return false }
+  @entries[at].struck_for = ground
+  true
+}

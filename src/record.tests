@@ -1,0 +1,74 @@
+// A record of `size` statements, about which nothing has been asked.
+fn unquestioned(size: Size) -> Record {
+  Record(List.filled(size, Statement { witness: :baker, count: 0, words: "She ran." }))
+}
+
+fn Record.upheld_grounds(self, at: Size) -> List<Ground> {
+  Ground.all.filter(ground => {
+    var attempt = copy self
+    attempt.object(at, ground)
+  })
+}
+
+test "no ground applies until the witness has been asked" {
+  expect unquestioned(1).upheld_grounds(0) == []
+}
+
+test "each way of knowing is open to its own ground, and no other" {
+  var record = unquestioned(5)
+  record.note_basis(0, :saw)
+  record.note_basis(1, :repeated(0))
+  record.note_basis(2, :rumor(:carrier))
+  record.note_basis(3, :guessed)
+  record.note_basis(4, :reasoned(0))
+
+  expect record.upheld_grounds(0) == []
+  expect record.upheld_grounds(1) == [:hearsay]
+  expect record.upheld_grounds(2) == [:hearsay]
+  expect record.upheld_grounds(3) == [:guesswork]
+  expect record.upheld_grounds(4) == []
+}
+
+test "a sighting is stale once the witness admits to another day" {
+  var record = unquestioned(1)
+  record.note_basis(0, :saw)
+  record.note_particulars(0, Particulars { place: "the pump", other_day: "in June" })
+  expect record.upheld_grounds(0) == [:stale]
+}
+
+test "a witness is blind only when both their place and its obstacle have come out" {
+  var record = unquestioned(2)
+  for at in 0..2 { record.note_basis(at, :saw) }
+  at_the_pump = Particulars { place: "the pump" }
+  on_the_roof = Particulars {
+    place: "the roof",
+    obstacle: Obstacle { place: "the pump", reason: "fog" },
+  }
+
+  is_place_first = each(true, false)
+  if is_place_first {
+    record.note_particulars(0, at_the_pump)
+  } else {
+    record.note_particulars(1, on_the_roof)
+  }
+
+  expect record.upheld_grounds(0) == []
+
+  if is_place_first {
+    record.note_particulars(1, on_the_roof)
+  } else {
+    record.note_particulars(0, at_the_pump)
+  }
+
+  expect record.upheld_grounds(0) == [:blind]
+  expect record.upheld_grounds(1) == []
+}
+
+test "an overruled objection can be made again on the right ground" {
+  var record = unquestioned(1)
+  record.note_basis(0, :guessed)
+  expect not record.object(0, :hearsay)
+  expect record.entries[0].struck_for is none
+  expect record.object(0, :guesswork)
+  expect record.entries[0].struck_for == :guesswork
+}
