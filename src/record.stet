@@ -44,6 +44,16 @@ pub data Entry {
   struck_for: Ground? = none,
 }
 
+// The position of the statement that this way of knowing is built on.
+pub fn Basis.footing(self) -> Size? {
+  match self {
+    :repeated(earlier) | :reasoned(earlier) => earlier
+    :saw | :rumor(_) | :guessed => none
+  }
+}
+
+pub fn Entry.footing(self) -> Size? { (try @basis).footing() }
+
 fn Entry.shows_no_view_from(self, place: Str) -> Bool {
   @particulars is some(given) and given.obstacle is some(obstacle) and obstacle.place == place
 }
@@ -51,6 +61,10 @@ fn Entry.shows_no_view_from(self, place: Str) -> Bool {
 pub type Record { pub readonly entries: List<Entry> }
   claim every entry in @entries {
     if entry.particulars is not none { entry.basis == :saw }
+  }
+  // Nothing is built on itself, even by way of other statements.
+  claim every at, entry in @entries {
+    if entry.footing() is some(earlier) { earlier < at }
   }
 
 pub fn Record.new(statements: [Statement]) -> Record {
@@ -62,7 +76,8 @@ pub fn Record.new(statements: [Statement]) -> Record {
 
 pub fn Record.note_basis(edit self, at: Size, basis: Basis) {
   require at < @entries.size and @entries[at].basis is none
-  claim @changes_only(old self, at)
+  require if basis.footing() is some(earlier) { earlier < at }
+  claim @changes_only(old self, at) and (old self).leads_to(self)
   claim @entries[at] == Entry { ..old @entries[at], basis }
 
   @entries[at].basis = basis
@@ -70,7 +85,7 @@ pub fn Record.note_basis(edit self, at: Size, basis: Basis) {
 
 pub fn Record.note_particulars(edit self, at: Size, take particulars: Particulars) {
   require at < @entries.size and @entries[at].basis == :saw and @entries[at].particulars is none
-  claim @changes_only(old self, at)
+  claim @changes_only(old self, at) and (old self).leads_to(self)
   claim @entries[at] == Entry { ..old @entries[at], particulars }
 
   @entries[at].particulars = particulars
@@ -79,6 +94,48 @@ pub fn Record.note_particulars(edit self, at: Size, take particulars: Particular
 spec fn Record.changes_only(self, before: Record, at: Int) -> Bool {
   @entries.size == before.entries.size
     and every other in 0..@entries.size { other == at or @entries[other] == before.entries[other] }
+}
+
+// What it means to be still in the record, for claims.
+pub spec fn Record.survives(self, at: Int) -> Bool {
+  decreases at
+
+  if not 0 <= at < @entries.size or @entries[at].struck_for is not none { return false }
+  match @entries[at].basis {
+    some(:repeated(earlier) | :reasoned(earlier)) => earlier < at and @survives(earlier)
+    else => true
+  }
+}
+
+// A statement is still in the record unless it was struck, or is known to be built on one that's
+// out.
+pub fn Record.stands(self, at: Size) -> Bool {
+  require at < @entries.size
+  claim result == @survives(at)
+  claim terminates
+  decreases at
+
+  entry = @entries[at]
+  if entry.struck_for is not none { return false }
+  earlier = entry.footing() else return true
+  @stands(earlier)
+}
+
+// True if `later` has every ruling and answer that this record has.
+spec fn Record.leads_to(self, later: Record) -> Bool {
+  later.entries.size == @entries.size and every at, entry in @entries {
+    (entry.struck_for is none or later.entries[at].struck_for == entry.struck_for)
+      and (entry.basis is none or later.entries[at].basis == entry.basis)
+  }
+}
+
+// No further question or objection brings a statement back.
+pub proof fn what_is_out_stays_out(record: Record, later: Record, at: Size) {
+  require record.leads_to(later), at < record.entries.size
+  claim if later.survives(at) { record.survives(at) }
+  decreases at
+
+  if record.entries[at].footing() is some(earlier) { what_is_out_stays_out(record, later, earlier) }
 }
 
 // Returns the position of a statement whose witness has said that `place` had no view.
@@ -119,9 +176,9 @@ fn Record.upholds(self, entry: Entry, ground: Ground) -> Bool {
 
 // Rules on an objection, and returns true if it's upheld. Only this can strike a statement.
 pub fn Record.object(edit self, at: Size, ground: Ground) -> Bool {
-  require at < @entries.size and @entries[at].struck_for is none
+  require at < @entries.size and @stands(at)
   claim result == (old self).ground_applies(old @entries[at], ground)
-  claim @changes_only(old self, at)
+  claim @changes_only(old self, at) and (old self).leads_to(self)
   claim if result {
     @entries[at] == Entry { ..old @entries[at], struck_for: ground }
   }

@@ -72,3 +72,28 @@ test "an overruled objection can be made again on the right ground" {
   expect record.object(0, :guesswork)
   expect record.entries[0].struck_for == :guesswork
 }
+
+fn Record.standing(self) -> List<Bool> { List.filled_by(@entries.size, at => @stands(at)) }
+
+test "a strike topples the whole chain that's built on it, and nothing else" {
+  var record = unquestioned(5)
+  record.note_basis(0, :saw)
+  record.note_basis(1, :repeated(0))
+  record.note_basis(2, :reasoned(1))
+  record.note_basis(3, :repeated(2))
+  record.note_basis(4, :repeated(0))
+
+  expect record.object(1, :hearsay)
+  expect record.standing() == [true, false, false, false, true]
+}
+
+test "a statement falls as soon as it's shown to be built on one that was struck earlier" {
+  var record = unquestioned(3)
+  record.note_basis(0, :guessed)
+  record.note_basis(2, :repeated(1))
+  expect record.object(0, :guesswork)
+  expect record.standing() == [false, true, true]
+
+  record.note_basis(1, :reasoned(0))
+  expect record.standing() == [false, false, false]
+}
