@@ -122,7 +122,7 @@ pub fn Record.stands(self, at: Size) -> Bool {
 }
 
 // True if `later` has every ruling and answer that this record has.
-spec fn Record.leads_to(self, later: Record) -> Bool {
+pub spec fn Record.leads_to(self, later: Record) -> Bool {
   later.entries.size == @entries.size and every at, entry in @entries {
     (entry.struck_for is none or later.entries[at].struck_for == entry.struck_for)
       and (entry.basis is none or later.entries[at].basis == entry.basis)
@@ -144,7 +144,7 @@ pub fn Record.find_obstacle(self, place: Str) -> Size? {
 }
 
 // The court's list of grounds, for the claim on `object`.
-spec fn Record.ground_applies(self, entry: Entry, ground: Ground) -> Bool {
+pub spec fn Record.ground_applies(self, entry: Entry, ground: Ground) -> Bool {
   match ground {
     :hearsay => entry.basis is some(:repeated(_) | :rumor(_))
     :guesswork => entry.basis is some(:guessed)

@@ -1,0 +1,5 @@
+import ./trial { Trial }
+import ./trials/lady_day
+
+// Every trial, in the order that they're played.
+pub const trials: List<Trial> = [lady_day.script()]

@@ -1,0 +1,41 @@
+import ./trials/lady_day
+
+// Positions in the Lady Day trial.
+const baker = 0
+const postmistress = 1
+const colonel = 4
+
+test "a question takes one minute, and an objection five whichever way it goes" {
+  var hearing = Hearing(lady_day.script())
+  expect hearing.play(:object(colonel, :guesswork)) == :overruled and hearing.minutes_left == 35
+  expect hearing.play(:ask(colonel)) == :answered and hearing.minutes_left == 34
+  expect hearing.play(:object(colonel, :guesswork)) == :upheld and hearing.minutes_left == 29
+}
+
+test "a closed shutter is no ground until the witness is pressed" {
+  var hearing = Hearing(lady_day.script())
+  expect hearing.play(:ask(postmistress)) == :answered
+  expect hearing.play(:object(postmistress, :blind)) == :overruled
+  expect hearing.play(:press(postmistress)) == :answered
+  expect hearing.play(:object(postmistress, :blind)) == :upheld
+}
+
+test "a move that can't be made is refused, and takes no time" {
+  var hearing = Hearing(lady_day.script())
+  moves: List<Move> = [:ask(baker), :press(baker), :ask(colonel), :object(colonel, :guesswork)]
+  for move in moves { _ = hearing.play(move) }
+
+  expect hearing.play(:ask(6)) == :refused(:no_such_statement)
+  expect hearing.play(:ask(baker)) == :refused(:already_answered)
+  expect hearing.play(:press(baker)) == :refused(:already_answered)
+  expect hearing.play(:press(postmistress)) == :refused(:not_asked_yet)
+  expect hearing.play(:press(colonel)) == :refused(:not_an_eyewitness)
+  expect hearing.play(:object(colonel, :guesswork)) == :refused(:already_out)
+  expect hearing.minutes_left == 32
+}
+
+test "an objection in the last minute is heard in full" {
+  var hearing = Hearing(Trial { ..lady_day.script(), minutes: 2 })
+  expect hearing.play(:ask(colonel)) == :answered
+  expect hearing.play(:object(colonel, :guesswork)) == :upheld and hearing.minutes_left == 0
+}
