@@ -1,0 +1,60 @@
+import ./docket
+import ./hearing { Hearing }
+import ./record { Ground }
+import ./trial { Move }
+
+// The judgment as one line, so that a test needn't know where it wraps.
+fn judgment_of(hearing: Hearing) -> Text {
+  var out = Page()
+  write(edit out, hearing.record, hearing.trial.counts)
+  out.lines.join(" ").words().list().join(" ")
+}
+
+fn lady_day_after(moves: [Move]) -> Text {
+  var hearing = Hearing(docket.trials[0])
+  for move in moves { _ = hearing.play(move) }
+  judgment_of(hearing)
+}
+
+test "a conviction shows repeaters as one source, and passes sentence" {
+  text = lady_day_after([:ask(2), :ask(3)])
+  expect text.starts_with("JUDGMENT") and text.contains("Nothing was struck out")
+  expect text.contains("Reverend Mole, repeating Mr Tuck, says:")
+  expect text.contains("That is Mrs Pell's account 3 times over, and I count it once.")
+  expect text.contains("That makes 4 sources against her, and no source for her.")
+  expect text.contains("I find the goose GUILTY. She will wear a bell until Midsummer.")
+}
+
+test "an acquittal says what was struck and what fell" {
+  text = lady_day_after(docket.trials[0].defense)
+  expect text.contains("I have struck out statements 2, 5 and 6.")
+  expect text.contains("statements 3 and 4 fell too.")
+  expect text.contains("on one person's word. The count is DISMISSED.")
+  expect text.contains("NOT GUILTY") and not text.contains("bell")
+}
+
+// Each step questions a witness fully, and then may object.
+test "a judgment quotes all that's still in the record, and nothing else" (
+  which: u8,
+  steps: List<(u8, Ground?)>,
+) {
+  var trial = docket.trials[Int(which) % docket.trials.size]
+  trial.minutes = 7 * steps.size
+  var hearing = Hearing(trial)
+  for (number, objection) in steps {
+    at = Int(number) % trial.testimony.size
+    _ = hearing.play(:ask(at))
+    _ = hearing.play(:press(at))
+    if objection is some(ground) { _ = hearing.play(:object(at, ground)) }
+  }
+
+  text = judgment_of(hearing)
+  for at, entry in hearing.record.entries {
+    expect text.contains(entry.statement.words.replace("\n", " ")) == hearing.record.stands(at)
+  }
+
+  expect text.contains("NOT GUILTY") == hearing.clears_the_goose()
+  for position, count in trial.counts {
+    expect text.contains(count.penalty) == verdict.weigh(hearing.record, position).is_proved()
+  }
+}
