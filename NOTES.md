@@ -18,4 +18,4 @@
    What has left the record never comes back.
 5. The court learns how a witness knows something only when I ask.
 6. Every trial can be won in the time allowed, and none is won by doing nothing.
-7. A slip of the keyboard never costs me anything.
+7. A line that the court can't understand, or can't act on, costs me nothing.

@@ -1,0 +1,46 @@
+// Reads what the player types.
+import ./record { Ground }
+import ./trial { Move }
+
+pub type Command = move(Move) | record | notes | help | rest | quit
+
+pub table Mistake | advice: Str {
+  unknown         | "The magistrate does not follow you. Type help for what you can say."
+  no_number       | "Which statement? Give one number, as in: ask 2"
+  no_ground       | "On which ground: hearsay, guesswork, blind or stale? As in: object 2 hearsay"
+}
+
+// These are skipped, so that "I object to statement 3 as hearsay!" is understood.
+const fillers: List<Text> = ["i", "to", "as", "on", "about", "statement", "the", "my"]
+const separators = ascii_set(" \t\r.,:;!\"")
+
+pub fn parse(line: Str) -> Command {
+  lowered = line.lower_ascii()
+  words = lowered.split_in(separators).filter(word => not word.is_empty() and not fillers.has(word))
+  match words[..] {
+    ["ask" | "a", number] => :move(:ask(position(number)))
+    ["press" | "p", number] => :move(:press(position(number)))
+    ["object" | "objection" | "o", number, ground] =>
+      :move(:object(position(number), named_ground(ground)))
+    ["object" | "objection" | "o", ..] => fail Mistake.no_ground
+    ["ask" | "a" | "press" | "p", ..] => fail Mistake.no_number
+    ["record" | "r"] => :record
+    ["notes" | "n"] => :notes
+    ["help" | "rules" | "?"] => :help
+    ["rest"] | ["rest", "case"] => :rest
+    ["quit" | "exit"] => :quit
+    else => fail Mistake.unknown
+  }
+}
+
+// The player counts from 1.
+fn position(word: Str) -> Size {
+  number = word.to_int() else fail Mistake.no_number
+  if number < 1 { fail Mistake.no_number }
+  Size.of(number - 1) else fail Mistake.no_number
+}
+
+// Any beginning of a ground's name will do, since each has its own first letter.
+fn named_ground(word: Str) -> Ground {
+  Ground.all.first_where(ground => ground.name.starts_with(word)) else fail Mistake.no_ground
+}
