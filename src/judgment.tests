@@ -1,23 +1,16 @@
 import ./docket
 import ./hearing { Hearing }
+import ./helpers { lady_day_after, unwrapped }
 import ./record { Ground }
-import ./trial { Move }
 
-// The judgment as one line, so that a test needn't know where it wraps.
 fn judgment_of(hearing: Hearing) -> Text {
   var out = Page()
   write(edit out, hearing.record, hearing.trial.counts)
-  out.lines.join(" ").words().list().join(" ")
-}
-
-fn lady_day_after(moves: [Move]) -> Text {
-  var hearing = Hearing(docket.trials[0])
-  for move in moves { _ = hearing.play(move) }
-  judgment_of(hearing)
+  unwrapped(out)
 }
 
 test "a conviction shows repeaters as one source, and passes sentence" {
-  text = lady_day_after([:ask(2), :ask(3)])
+  text = judgment_of(lady_day_after([:ask(2), :ask(3)]))
   expect text.starts_with("JUDGMENT") and text.contains("Nothing was struck out")
   expect text.contains("Reverend Mole, repeating Mr Tuck, says:")
   expect text.contains("That is Mrs Pell's account 3 times over, and I count it once.")
@@ -26,7 +19,7 @@ test "a conviction shows repeaters as one source, and passes sentence" {
 }
 
 test "an acquittal says what was struck and what fell" {
-  text = lady_day_after(docket.trials[0].defense)
+  text = judgment_of(lady_day_after(docket.trials[0].defense))
   expect text.contains("I have struck out statements 2, 5 and 6.")
   expect text.contains("statements 3 and 4 fell too.")
   expect text.contains("on one person's word. The count is DISMISSED.")

@@ -1,0 +1,76 @@
+// What the clerk reads back: the state of the record, and the answers given so far.
+import ./hearing { Hearing }
+import ./page { Page }
+import ./record { Entry, Record, Statement }
+import ./verdict { Finding }
+
+pub fn write_record(edit out: Page, hearing: Hearing) {
+  for position, count in hearing.trial.counts {
+    out.paragraph("COUNT {position + 1}: that {count.allegation}.")
+    out.gap()
+    for at, entry in hearing.record.entries {
+      if entry.statement.count == position { out.item(label(at), summary(hearing.record, at)) }
+    }
+
+    out.paragraph(tally(position, verdict.weigh(hearing.record, position)))
+  }
+}
+
+pub fn tally(count: Size, finding: Finding) -> Text {
+  outlook = if finding.is_proved() { "She would be convicted." } else { "She would be cleared." }
+  "Count {count + 1}: {page.sources(finding.accusers.size)} against her, {finding.defenders.size} for her. {outlook}"
+}
+
+fn label(at: Size) -> Text { "{at + 1}. ".pad_start(5) }
+
+fn summary(record: Record, at: Size) -> Text {
+  entry = record.entries[at]
+  Statement { witness, side, words, .. } = entry.statement
+  if entry.struck_for is some(ground) { return "[STRUCK as {ground.name}] {witness.title}" }
+  if not record.stands(at) {
+    return "[FALLEN] {witness.title}, who {source_note(record, entry)}"
+  }
+
+  allegiance = if side == :defending { ", FOR THE GOOSE" } else { "" }
+  note = if entry.basis is none { "" } else { " [{source_note(record, entry)}]" }
+  "{witness.title}, {witness.role}{allegiance}: \"{words}\"{note}"
+}
+
+// The clerk doesn't point out a blocked view or a wrong day. Spotting those is the player's job.
+pub fn source_note(record: Record, entry: Entry) -> Text {
+  basis = entry.basis else return "has not been asked"
+  match basis {
+    :saw => if entry.particulars is some(given) {
+      "claims to have seen it from {given.place}"
+    } else {
+      "claims to have seen it, and can be pressed"
+    }
+    :repeated(earlier) =>
+      "had it from {record.entries[earlier].statement.witness.title}, statement {earlier + 1}"
+    :rumor(teller) => "had it from {teller.title}, who is not in court"
+    :guessed => "assumed it"
+    :reasoned(earlier) => "reasoned it from statement {earlier + 1}"
+  }
+}
+
+pub fn write_notes(edit out: Page, hearing: Hearing) {
+  if hearing.record.entries.all(entry => entry.basis is none) {
+    out.paragraph("You have asked nothing yet. Your notes are a drawing of a goose.")
+  }
+
+  for at, entry in hearing.record.entries {
+    if entry.basis is not none { write_answers(edit out, hearing, at) }
+  }
+}
+
+// Repeats what one witness has said under questioning, and no more.
+pub fn write_answers(edit out: Page, hearing: Hearing, at: Size) {
+  require hearing.record.entries[at].basis is not none
+
+  testimony = hearing.trial.testimony[at]
+  out.gap()
+  out.item(label(at), "{testimony.statement.witness.title}: \"{testimony.answer}\"")
+  if hearing.record.entries[at].particulars is not none and testimony.when_pressed is some(more) {
+    out.item("     ", "When pressed: \"{more.answer}\"")
+  }
+}
