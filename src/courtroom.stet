@@ -1,0 +1,136 @@
+// Plays a move, and tells what is said in court and what comes of it.
+import ./clerk
+import ./hearing { Hearing, Refusal }
+import ./page { Page }
+import ./record { Ground, Record }
+import ./trial { Move }
+import ./verdict
+
+const reactions_to_a_strike: List<Text> = [
+  "The clerk rules a line through it. Marjorie honks, once, and is cautioned.",
+  "The Beadle breaks his pencil.",
+  "There is a murmur in the gallery. Marjorie looks at the gallery. It stops.",
+  "Marjorie eats the page in question, which saves the clerk some trouble.",
+  "The Beadle begins to say something, meets Marjorie's eye, and tucks in his ankles.",
+]
+
+pub fn play(edit out: Page, edit hearing: Hearing, move: Move) {
+  before = copy hearing.record
+  at = move.target()
+  outcome = hearing.play(move)
+  if outcome is :refused(reason) {
+    write_refusal(edit out, hearing, at, reason)
+    return
+  }
+
+  match move {
+    :ask(_) => write_answer(
+      edit out,
+      hearing,
+      at,
+      "How do you know that",
+      hearing.trial.testimony[at].answer,
+    )
+    :press(_) => {
+      follow_up = hearing.trial.testimony[at].when_pressed else panic("only a sighting is pressed")
+      write_answer(edit out, hearing, at, "Where were you exactly, and when", follow_up.answer)
+    }
+    :object(_, ground) => write_ruling(edit out, hearing.record, at, ground, outcome == :upheld)
+  }
+
+  write_consequences(edit out, before, hearing)
+}
+
+fn speak(edit out: Page, speaker: Str, words: Str) {
+  out.gap()
+  out.item("  ", "{speaker}: \"{words}\"")
+}
+
+fn write_refusal(edit out: Page, hearing: Hearing, at: Size, reason: Refusal) {
+  out.paragraph(match reason {
+    :no_such_statement => "The statements are numbered from 1 to {hearing.record.entries.size}."
+    :already_answered => "That has been answered. The clerk reads it back."
+    :not_asked_yet => "First find out how the witness knows: ask {at + 1}"
+    :not_an_eyewitness =>
+      "Only an eyewitness can be pressed, and this one admits to seeing nothing."
+    :already_out => "Statement {at + 1} is already out of the record."
+  })
+
+  if reason == :already_answered { clerk.write_answers(edit out, hearing, at) }
+}
+
+fn write_answer(edit out: Page, hearing: Hearing, at: Size, question: Str, answer: Str) {
+  entry = hearing.record.entries[at]
+  witness = entry.statement.witness.title
+  speak(edit out, "You", "{question}, {witness}?")
+  speak(edit out, witness, answer)
+  out.paragraph("The clerk notes that {witness} {clerk.source_note(hearing.record, entry)}.")
+}
+
+fn write_ruling(edit out: Page, record: Record, at: Size, ground: Ground, is_upheld: Bool) {
+  speak(edit out, "You", "Objection! Statement {at + 1} is {ground.name}.")
+  if is_upheld {
+    speak(edit out, "Dame Honoria", "Upheld. {why_upheld(record, at, ground)} Strike it out.")
+    strikes = record.entries.count(entry => entry.struck_for is not none)
+    out.paragraph(reactions_to_a_strike[(strikes - 1) % reactions_to_a_strike.size])
+  } else {
+    speak(edit out, "Dame Honoria", "Overruled. {why_overruled(record, at, ground)}")
+  }
+}
+
+fn why_upheld(record: Record, at: Size, ground: Ground) -> Text {
+  entry = record.entries[at]
+  witness = entry.statement.witness.title
+  match ground {
+    :hearsay => "{witness} is only passing it on, and this court is not a sorting office."
+    :guesswork => "{witness} has assumed it. If there is any assuming to be done, I shall do it."
+    :stale => {
+      day = entry.particulars?.other_day else panic("a stale sighting has another day")
+      "{witness} saw that {day}. I am trying one day at a time."
+    }
+    :blind => {
+      place = entry.particulars?.place else panic("a blind witness has a place")
+      informant = record.entries[record.find_obstacle(place) else panic("the place had no view")]
+      obstacle = informant.particulars?.obstacle else panic("the informant named an obstacle")
+      "{witness} was looking from {place}, and we have it from {informant.statement.witness.title} that {obstacle.reason}."
+    }
+  }
+}
+
+fn why_overruled(record: Record, at: Size, ground: Ground) -> Text {
+  entry = record.entries[at]
+  witness = entry.statement.witness.title
+  basis =
+    entry.basis else return "Nobody has asked {witness} how they know. I rule on what I have heard."
+  match basis {
+    :repeated(_) | :rumor(_) =>
+      "{witness} was told it. There is a word for that, and you have not used it."
+    :guessed => "{witness} saw nothing and was told nothing. There is a word for that, and you have not used it."
+    :reasoned(earlier) =>
+      "{witness} may reason from statement {earlier + 1} for as long as it stays in the record."
+    :saw => match (ground, entry.particulars) {
+      (:hearsay | :guesswork, _) => "{witness} claims to have seen it."
+      (:blind | :stale, none) => "I have not heard where {witness} was, or when."
+      (:blind, some(given)) => "I have heard nothing against the view from {given.place}."
+      (:stale, some(_)) => "{witness} speaks of the very day in the charge."
+    }
+  }
+}
+
+// Says what has toppled since `before`, and gives each tally that has moved.
+fn write_consequences(edit out: Page, before: Record, hearing: Hearing) {
+  after = hearing.record
+  for at, entry in after.entries {
+    if before.stands(at) and not after.stands(at) and entry.struck_for is none {
+      earlier = entry.footing() else panic("only a statement with a footing topples")
+      out.paragraph(
+        "Down goes statement {at + 1}, which {entry.statement.witness.title} built on statement {earlier + 1}."
+      )
+    }
+  }
+
+  for count in 0..hearing.trial.counts.size {
+    finding = verdict.weigh(after, count)
+    if finding != verdict.weigh(before, count) { out.paragraph(clerk.tally(count, finding)) }
+  }
+}
