@@ -1,0 +1,108 @@
+// The whole game, as a function from the player's lines to pages of output.
+import ./clerk
+import ./command { Command }
+import ./courtroom
+import ./docket
+import ./hearing { Hearing, objection_minutes, question_minutes }
+import ./judgment
+import ./page { Page }
+import ./record { Ground }
+
+pub type Phase = sitting | judged | left
+
+pub type Session { hearing: Hearing, pub readonly phase: Phase }
+
+pub fn start(edit out: Page) -> Session {
+  out.heading("The Village Versus the Goose")
+  write_help(edit out)
+  session = open_trial(edit out, 0)
+  session.write_prompt(edit out)
+  session
+}
+
+fn open_trial(edit out: Page, position: Size) -> Session {
+  hearing = Hearing(docket.trials[position])
+  out.heading(hearing.trial.title)
+  out.paragraph(hearing.trial.scene)
+  clerk.write_record(edit out, hearing)
+  Session { hearing, phase: :sitting }
+}
+
+pub fn Session.respond(edit self, edit out: Page, line: Str) {
+  if line.is_blank() { return }
+
+  _ = @obey(edit out, command.parse(line)) catch mistake { out.paragraph(mistake.advice) }
+  @write_prompt(edit out)
+}
+
+fn Session.obey(edit self, edit out: Page, order: Command) {
+  match order {
+    :move(_) | :rest if @phase != :sitting =>
+      out.paragraph("Judgment has been given, and the court is at tea.")
+    :move(move) => {
+      courtroom.play(edit out, edit @hearing, move)
+      if @hearing.minutes_left == 0 {
+        @close(edit out, "The urn is wheeled in. The hearing is over.")
+      }
+    }
+    :rest => @close(
+      edit out,
+      "You sit down. Marjorie was on the chair, and the court waits while this is resolved.",
+    )
+    :record => clerk.write_record(edit out, @hearing)
+    :notes => clerk.write_notes(edit out, @hearing)
+    :help => write_help(edit out)
+    :quit => {
+      out.paragraph("The court is adjourned. Marjorie follows you home.")
+      @phase = :left
+    }
+  }
+}
+
+fn Session.close(edit self, edit out: Page, last_words: Str) {
+  out.paragraph(last_words)
+  judgment.write(edit out, @hearing.record, @hearing.trial.counts)
+  out.heading("Afterward")
+  out.paragraph(
+    if @hearing.clears_the_goose() {
+      @hearing.trial.epilogue
+    } else {
+      "Marjorie gives you a long look, first with one eye and then with the other. It could have been won."
+    }
+  )
+  @phase = :judged
+}
+
+fn Session.write_prompt(self, edit out: Page) {
+  match @phase {
+    :sitting => out.paragraph(
+      "[{@hearing.minutes_left.with_noun("minute")} until tea]  ask, press, object, record, notes, rest, help"
+    )
+    :judged => out.paragraph("[The court has risen]  record, notes, quit")
+    :left => {}
+  }
+}
+
+fn write_help(edit out: Page) {
+  out.paragraph("""
+    You speak for the goose. Find out how each witness knows what they claim, and have the worst
+    of it struck out before the court rises for tea.
+    """)
+  out.paragraph("""
+    A count is proved if the sources against her outnumber those for her by two. Witnesses who are
+    shown to be repeating one person are one source. When a statement is struck, all that is shown
+    to be built on it falls too. The magistrate knows only what you have brought out.
+    """)
+
+  out.gap()
+  question = question_minutes.with_noun("minute")
+  out.item("  ask 2             ", "how does the witness know statement 2? ({question})")
+  out.item("  press 2           ", "where was that eyewitness, and when? ({question})")
+  out.item("  object 2 hearsay  ", "have it struck ({objection_minutes} minutes, upheld or not)")
+  out.item("  record, notes     ", "read the statements, or the answers so far")
+  out.item("  rest              ", "stop there, and hear the judgment")
+  out.item("  help, quit        ", "read this again, or leave")
+
+  out.paragraph("The grounds for an objection:")
+  for ground in Ground.all { out.item("  {ground.name.pad_end(11)}", ground.meaning) }
+}

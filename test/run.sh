@@ -1,0 +1,31 @@
+#!/bin/sh
+# Plays the built program, $PROGRAM, through real pipes.
+set -e
+
+# Each reply has to arrive while the program is still waiting for the next line.
+mkfifo moves replies
+timeout 30 "$PROGRAM" < moves > replies &
+game=$!
+exec 3> moves 4< replies
+
+wait_for() {
+  while read -r line <&4; do
+    case $line in *"$1"*) return 0 ;; esac
+  done
+  echo "never saw '$1'"
+  exit 1
+}
+
+wait_for '40 minutes until tea'
+echo 'ask 5' >&3
+wait_for '39 minutes until tea'
+printf 'object 5 guesswork\r\n' >&3
+wait_for 'Upheld.'
+echo 'quit' >&3
+wait_for 'adjourned'
+wait "$game"
+
+# A ten-megabyte line and invalid UTF-8 are only mistakes, and the end of the input ends the game.
+{ head -c 10000000 /dev/zero | tr '\0' 'x'; printf '\n\377\376\nrest'; } | "$PROGRAM" > out
+test "$(grep -c 'does not follow you' out)" = 2
+grep -q 'I find the goose GUILTY' out
