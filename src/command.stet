@@ -2,7 +2,7 @@
 import ./record { Ground }
 import ./trial { Move }
 
-pub type Command = move(Move) | record | notes | help | rest | quit
+pub type Command = move(Move) | record | notes | help | rest | again | next | quit
 
 pub table Mistake | advice: Str {
   unknown         | "The magistrate does not follow you. Type help for what you can say."
@@ -28,6 +28,8 @@ pub fn parse(line: Str) -> Command {
     ["notes" | "n"] => :notes
     ["help" | "rules" | "?"] => :help
     ["rest"] | ["rest", "case"] => :rest
+    ["again"] => :again
+    ["next"] => :next
     ["quit" | "exit"] => :quit
     else => fail Mistake.unknown
   }

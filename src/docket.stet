@@ -1,5 +1,6 @@
 import ./trial { Trial }
 import ./trials/lady_day
+import ./trials/midsummer
 
 // Every trial, in the order that they're played.
-pub const trials: List<Trial> = [lady_day.script()]
+pub const trials: List<Trial> = [lady_day.script(), midsummer.script()]

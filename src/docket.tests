@@ -1,5 +1,6 @@
 // What has to be true of every trial's script.
 import ./hearing { Hearing }
+import ./record { Ground }
 import ./verdict
 
 test "doing nothing loses every count" {
@@ -28,4 +29,32 @@ test "an advocate who first asks every possible question can still win, and has 
   }
 
   expect hearing.clears_the_goose()
+}
+
+// Otherwise a ruling could rest on a witness who has been thrown out, or whom nobody can press.
+test "whoever spoils another's view is a sound eyewitness" {
+  testimony = trials[each(0..trials.size)].testimony
+  sightings = testimony.filter_map(given => given.when_pressed?.particulars)
+  for sighting in sightings {
+    obstacle = sighting.obstacle else continue
+    if obstacle.place == sighting.place { continue }
+    expect sighting.other_day is none
+    expect not sightings.any(other => other.obstacle?.place == sighting.place)
+  }
+}
+
+test "after the first trial, striking whatever comes first runs out of time" {
+  var hearing = Hearing(trials[each(1..trials.size)])
+  for at in 0..hearing.record.entries.size {
+    if hearing.minutes_left > 0 { _ = hearing.play(:ask(at)) }
+    if hearing.minutes_left > 0 { _ = hearing.play(:press(at)) }
+    for ground in Ground.all {
+      var attempt = hearing
+      if attempt.minutes_left > 0 and attempt.play(:object(at, ground)) == :upheld {
+        hearing = attempt
+      }
+    }
+  }
+
+  expect not hearing.clears_the_goose()
 }

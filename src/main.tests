@@ -1,5 +1,6 @@
 // These tests play the real program on a simulated machine.
 import server/scenarios { run_command }
+import ./docket
 
 // Everything that's printed for these lines, with its wrapping undone.
 fn transcript(lines: [Str]) -> Text {
@@ -57,4 +58,35 @@ test "mistakes and reading take no time" with scenarios {
 
 test "nothing is read after quit" with scenarios {
   with_game(() => expect transcript(["quit", "rest"]).ends_with("Marjorie follows you home."))
+}
+
+test "again starts the same trial afresh" with scenarios {
+  with_game(() => {
+    text = transcript(["next", "ask 10", "object 10 guesswork", "rest", "again"])
+    (_, some(retrial)) = text.cut_text("[The court has risen]") else panic("no judgment")
+    expect retrial.contains("MIDSUMMER") and retrial.contains("[35 minutes until tea]")
+    expect not retrial.contains("STRUCK")
+  })
+}
+
+test "next stops at the last trial" with scenarios {
+  with_game(() => {
+    text = transcript(List.filled(docket.trials.size, "next"[..]))
+    expect text.count("That is all the charges there are.") == 1
+  })
+}
+
+test "one witness's washing strikes another's view, and one count can fail alone" with scenarios {
+  with_game(() => {
+    text = transcript([
+      "next", "a 2", "p 2", "o 2 b", "a 8", "p 8", "o 2 b", "a 3", "a 4", "a 5", "p 5", "o 5 s",
+      "rest",
+    ])
+    expect text.contains("Overruled. I have heard nothing against the view from the deckchair")
+    expect text.contains("a row of tablecloths hung in front of it. Strike it out.")
+    expect text.contains("Old Nat saw that at Christmas.")
+    expect text.contains(
+      "GUILTY on 1 of the 2 counts. She will pay the Cake Committee twelve eggs."
+    )
+  })
 }

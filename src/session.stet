@@ -10,7 +10,11 @@ import ./record { Ground }
 
 pub type Phase = sitting | judged | left
 
-pub type Session { hearing: Hearing, pub readonly phase: Phase }
+pub type Session {
+  position: Size,  // Which trial of the docket this is.
+  hearing: Hearing,
+  pub readonly phase: Phase,
+}
 
 pub fn start(edit out: Page) -> Session {
   out.heading("The Village Versus the Goose")
@@ -25,7 +29,7 @@ fn open_trial(edit out: Page, position: Size) -> Session {
   out.heading(hearing.trial.title)
   out.paragraph(hearing.trial.scene)
   clerk.write_record(edit out, hearing)
-  Session { hearing, phase: :sitting }
+  Session { position, hearing, phase: :sitting }
 }
 
 pub fn Session.respond(edit self, edit out: Page, line: Str) {
@@ -51,6 +55,9 @@ fn Session.obey(edit self, edit out: Page, order: Command) {
     )
     :record => clerk.write_record(edit out, @hearing)
     :notes => clerk.write_notes(edit out, @hearing)
+    :again => self = open_trial(edit out, @position)
+    :next if @is_last() => out.paragraph("That is all the charges there are. For now.")
+    :next => self = open_trial(edit out, @position + 1)
     :help => write_help(edit out)
     :quit => {
       out.paragraph("The court is adjourned. Marjorie follows you home.")
@@ -58,6 +65,8 @@ fn Session.obey(edit self, edit out: Page, order: Command) {
     }
   }
 }
+
+fn Session.is_last(self) -> Bool { @position == docket.trials.size - 1 }
 
 fn Session.close(edit self, edit out: Page, last_words: Str) {
   out.paragraph(last_words)
@@ -76,9 +85,10 @@ fn Session.close(edit self, edit out: Page, last_words: Str) {
 fn Session.write_prompt(self, edit out: Page) {
   match @phase {
     :sitting => out.paragraph(
-      "[{@hearing.minutes_left.with_noun("minute")} until tea]  ask, press, object, record, notes, rest, help"
+      "[{@hearing.minutes_left.with_noun("minute")} until tea] ask, press, object, record, notes, rest, help"
     )
-    :judged => out.paragraph("[The court has risen]  record, notes, quit")
+    :judged if @is_last() => out.paragraph("[The court has risen] again, record, notes, quit")
+    :judged => out.paragraph("[The court has risen] next, again, record, notes, quit")
     :left => {}
   }
 }
@@ -101,6 +111,7 @@ fn write_help(edit out: Page) {
   out.item("  object 2 hearsay  ", "have it struck ({objection_minutes} minutes, upheld or not)")
   out.item("  record, notes     ", "read the statements, or the answers so far")
   out.item("  rest              ", "stop there, and hear the judgment")
+  out.item("  again, next       ", "start this trial over, or go on to the next")
   out.item("  help, quit        ", "read this again, or leave")
 
   out.paragraph("The grounds for an objection:")
