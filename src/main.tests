@@ -90,3 +90,18 @@ test "one witness's washing strikes another's view, and one count can fail alone
     )
   })
 }
+
+test "striking the hearsay under her alibi takes the alibi with it" with scenarios {
+  with_game(() => {
+    text = transcript("next;next;a 1;a 14;o 1 h".split(';').list())
+    expect text.contains("Down goes statement 14, which Posy Tuck built on statement 1.")
+    expect text.contains("Count 3: 4 sources against her, 0 for her.")
+  })
+}
+
+test "an obstacle in nobody's way blinds nobody" with scenarios {
+  with_game(() => {
+    text = transcript("next;next;a 12;p 12;a 13;p 13;o 12 b".split(';').list())
+    expect text.contains("Overruled. I have heard nothing against the view from the pulpit.")
+  })
+}
