@@ -2,7 +2,7 @@
 import ./record { Ground }
 import ./trial { Move }
 
-pub type Command = move(Move) | record | notes | help | rest | again | next | quit
+pub type Command = move(Move) | record | notes | hint | help | rest | again | next | quit
 
 pub table Mistake | advice: Str {
   unknown         | "The magistrate does not follow you. Type help for what you can say."
@@ -26,6 +26,7 @@ pub fn parse(line: Str) -> Command {
     ["ask" | "a" | "press" | "p", ..] => fail Mistake.no_number
     ["record" | "r"] => :record
     ["notes" | "n"] => :notes
+    ["hint" | "goose"] => :hint
     ["help" | "rules" | "?"] => :help
     ["rest"] | ["rest", "case"] => :rest
     ["again"] => :again

@@ -51,8 +51,9 @@ test "the judgment comes by itself at teatime" with scenarios {
 
 test "mistakes and reading take no time" with scenarios {
   with_game(() => {
-    text = transcript(["honk", "", "ask 7", "press 1", "object 1", "record", "notes", "help"])
-    expect text.count("until tea]") == 8 and text.count("[40 minutes until tea]") == 8
+    text =
+      transcript(["honk", "", "ask 7", "press 1", "object 1", "record", "notes", "hint", "help"])
+    expect text.count("until tea]") == 9 and text.count("[40 minutes until tea]") == 9
   })
 }
 

@@ -4,6 +4,7 @@ import ./command { Command }
 import ./courtroom
 import ./docket
 import ./hearing { Hearing, objection_minutes, question_minutes }
+import ./hint
 import ./judgment
 import ./page { Page }
 import ./record { Ground }
@@ -41,7 +42,7 @@ pub fn Session.respond(edit self, edit out: Page, line: Str) {
 
 fn Session.obey(edit self, edit out: Page, order: Command) {
   match order {
-    :move(_) | :rest if @phase != :sitting =>
+    :move(_) | :rest | :hint if @phase != :sitting =>
       out.paragraph("Judgment has been given, and the court is at tea.")
     :move(move) => {
       courtroom.play(edit out, edit @hearing, move)
@@ -55,6 +56,7 @@ fn Session.obey(edit self, edit out: Page, order: Command) {
     )
     :record => clerk.write_record(edit out, @hearing)
     :notes => clerk.write_notes(edit out, @hearing)
+    :hint => out.paragraph(hint.consult(@hearing))
     :again => self = open_trial(edit out, @position)
     :next if @is_last() => out.paragraph("That is all the charges there are. For now.")
     :next => self = open_trial(edit out, @position + 1)
@@ -85,7 +87,7 @@ fn Session.close(edit self, edit out: Page, last_words: Str) {
 fn Session.write_prompt(self, edit out: Page) {
   match @phase {
     :sitting => out.paragraph(
-      "[{@hearing.minutes_left.with_noun("minute")} until tea] ask, press, object, record, notes, rest, help"
+      "[{@hearing.minutes_left.with_noun("minute")} until tea] ask, press, object, record, notes, hint, rest, help"
     )
     :judged if @is_last() => out.paragraph("[The court has risen] again, record, notes, quit")
     :judged => out.paragraph("[The court has risen] next, again, record, notes, quit")
@@ -110,6 +112,7 @@ fn write_help(edit out: Page) {
   out.item("  press 2           ", "where was that eyewitness, and when? ({question})")
   out.item("  object 2 hearsay  ", "have it struck ({objection_minutes} minutes, upheld or not)")
   out.item("  record, notes     ", "read the statements, or the answers so far")
+  out.item("  hint              ", "consult your client")
   out.item("  rest              ", "stop there, and hear the judgment")
   out.item("  again, next       ", "start this trial over, or go on to the next")
   out.item("  help, quit        ", "read this again, or leave")
