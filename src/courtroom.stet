@@ -14,6 +14,13 @@ const reactions_to_a_strike: List<Text> = [
   "The Beadle begins to say something, meets Marjorie's eye, and tucks in his ankles.",
 ]
 
+table complaint(ground: Ground) -> Str {
+  :hearsay   => "hearsay"
+  :guesswork => "pure guesswork"
+  :blind     => "the word of a witness who could not see"
+  :stale     => "stale news"
+}
+
 pub fn play(edit out: Page, edit hearing: Hearing, move: Move) {
   before = copy hearing.record
   at = move.target()
@@ -68,7 +75,7 @@ fn write_answer(edit out: Page, hearing: Hearing, at: Size, question: Str, answe
 }
 
 fn write_ruling(edit out: Page, record: Record, at: Size, ground: Ground, is_upheld: Bool) {
-  speak(edit out, "You", "Objection! Statement {at + 1} is {ground.name}.")
+  speak(edit out, "You", "Objection! Statement {at + 1} is {complaint(ground)}.")
   if is_upheld {
     speak(edit out, "Dame Honoria", "Upheld. {why_upheld(record, at, ground)} Strike it out.")
     strikes = record.entries.count(entry => entry.struck_for is not none)
@@ -92,7 +99,9 @@ fn why_upheld(record: Record, at: Size, ground: Ground) -> Text {
       place = entry.particulars?.place else panic("a blind witness has a place")
       informant = record.entries[record.find_obstacle(place) else panic("the place had no view")]
       obstacle = informant.particulars?.obstacle else panic("the informant named an obstacle")
-      "{witness} was looking from {place}, and we have it from {informant.statement.witness.title} that {obstacle.reason}."
+      teller = informant.statement.witness.title
+      admission = if teller == witness { "admits" } else { "{teller} has told us" }
+      "{witness} was looking from {place}, and {admission} that {obstacle.reason}."
     }
   }
 }
@@ -130,7 +139,7 @@ fn write_consequences(edit out: Page, before: Record, hearing: Hearing) {
   }
 
   for count in 0..hearing.trial.counts.size {
-    finding = verdict.weigh(after, count)
-    if finding != verdict.weigh(before, count) { out.paragraph(clerk.tally(count, finding)) }
+    tally = clerk.tally(count, verdict.weigh(after, count))
+    if tally != clerk.tally(count, verdict.weigh(before, count)) { out.paragraph(tally) }
   }
 }

@@ -14,9 +14,13 @@ test "uncovering a repeater lowers the tally" {
   expect text.contains("Count 1: 5 sources against her")
 }
 
+test "a tally that hasn't moved isn't given again" {
+  expect not told([], :ask(5)).contains("Count 1")
+}
+
 test "an upheld objection gives its reason, and names what topples" {
   text = told([:ask(1), :ask(2), :ask(3), :press(1)], :object(1, :blind))
-  expect text.contains("Upheld.") and text.contains("from Mrs Pell that the shutters were closed.")
+  expect text.contains("Upheld.") and text.contains("and admits that the shutters were closed.")
   expect text.contains("Down goes statement 3, which Mr Tuck built on statement 2.")
   expect text.contains("Down goes statement 4, which Reverend Mole built on statement 3.")
   expect not text.contains("Down goes statement 2")

@@ -13,7 +13,7 @@ pub fn consult(hearing: Hearing) -> Text {
   }
 
   move = suggestion(hearing)
-    else return "Marjorie puts her head under her wing. Something that she needed has gone from the record. Type again to start over."
+    else return "Marjorie puts her head under her wing. She was counting on a statement that has gone. Find another way, or type again to start over."
 
   witness = hearing.record.entries[move.target()].statement.witness.title
   number = move.target() + 1

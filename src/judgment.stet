@@ -71,7 +71,7 @@ fn write_side(edit out: Page, record: Record, count: Size, side: Side, sources: 
 fn citation(record: Record, at: Size) -> Text {
   entry = record.entries[at]
   manner = match entry.basis {
-    none => "who was not asked how they know"
+    none => "unquestioned"
     some(:saw) => "as an eyewitness"
     some(:repeated(earlier)) => "repeating {record.entries[earlier].statement.witness.title}"
     some(:rumor(teller)) => "repeating {teller.title}"

@@ -119,4 +119,7 @@ fn write_help(edit out: Page) {
 
   out.paragraph("The grounds for an objection:")
   for ground in Ground.all { out.item("  {ground.name.pad_end(11)}", ground.meaning) }
+  out.paragraph(
+    "Reasoning from another statement is open to none of them. Go for what it rests on."
+  )
 }
