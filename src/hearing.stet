@@ -59,7 +59,12 @@ pub fn Hearing.play(edit self, move: Move) -> Outcome {
     (@record.entries[at].basis == before.basis or move == :ask(at))
       and (@record.entries[at].particulars == before.particulars or move == :press(at))
       and (@record.entries[at].struck_for == before.struck_for
-        or (result == :upheld and move.target() == at))
+        or (result == :upheld and move is :object(target, _) and target == at))
+  }
+
+  // A witness who is asked has to say how they really know.
+  claim if move is :ask(at) and at < @record.entries.size {
+    @record.entries[at].basis == (old @trial).testimony[at].basis
   }
 
   // Every objection to a statement in the record gets its ruling, however little time is left.
