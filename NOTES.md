@@ -19,3 +19,17 @@
 5. The court learns how a witness knows something only when I ask.
 6. Every trial can be won in the time allowed, and none is won by doing nothing.
 7. A line that the court can't understand, or can't act on, costs me nothing.
+
+## Other rules
+- Hearsay applies to anything that the witness was told, whether or not the teller is in court.
+- Someone who isn't in court is a source like any other, until all who repeat them are struck.
+- A witness who reasons from another's statement is a separate source, since they add an opinion of
+  their own. A witness who repeats it isn't.
+- "Blind" needs both the witness's place and the obstacle to have come out, in either order.
+- An overruled objection may be made again. One to a statement that's already out isn't heard.
+- Testimony for the goose can be struck or toppled like any other.
+- Only a witness who has claimed to be an eyewitness can be pressed.
+- A question that's asked twice is read back, and takes no time. Hints take none either.
+- A move that's begun before tea is heard in full, and judgment follows at once.
+- `next` and `again` work at any time, whatever the verdict. Nothing is saved between runs.
+- Quitting, or the end of the input, leaves without a judgment.
