@@ -25,9 +25,12 @@ pub type Hearing {
   claim @record.entries.size == @trial.testimony.size and every at, entry in @record.entries {
     entry.statement == @trial.testimony[at].statement
       and (entry.basis is none or entry.basis == @trial.testimony[at].basis)
+      and (entry.particulars is none
+        or entry.particulars == @trial.testimony[at].when_pressed?.particulars)
   }
 
 pub fn Hearing.new(take trial: Trial) -> Hearing {
+  claim result.trial == trial and result.minutes_left == trial.minutes
   claim every entry in result.record.entries {
     entry.basis is none and entry.particulars is none and entry.struck_for is none
   }
@@ -53,6 +56,7 @@ pub fn Hearing.play(edit self, move: Move) -> Outcome {
   require @minutes_left > 0
   claim if result is :refused(_) { self == old self } else { @minutes_left < old @minutes_left }
   claim (old @record).leads_to(@record)
+  claim @trial == old @trial
 
   // The court learns something, or strikes something, only by the move that asks for it.
   claim every at, before in old @record.entries {
@@ -67,10 +71,16 @@ pub fn Hearing.play(edit self, move: Move) -> Outcome {
     @record.entries[at].basis == (old @trial).testimony[at].basis
   }
 
+  // An eyewitness who is pressed has to give their own place, day and obstacle.
+  claim if move is :press(at) and (old @record.entries).get(at)?.basis == :saw {
+    (old @trial).testimony[at].when_pressed is some(follow_up)
+      and @record.entries[at].particulars == follow_up.particulars
+  }
+
   // Every objection to a statement in the record gets its ruling, however little time is left.
   claim if move is :object(at, ground) and (old @record).survives(at) {
     if (old @record).ground_applies(old @record.entries[at], ground) {
-      result == :upheld and not @record.survives(at)
+      result == :upheld and @record.entries[at].struck_for == ground and not @record.survives(at)
     } else {
       result == :overruled and @record == old @record
     }

@@ -126,6 +126,7 @@ pub spec fn Record.leads_to(self, later: Record) -> Bool {
   later.entries.size == @entries.size and every at, entry in @entries {
     (entry.struck_for is none or later.entries[at].struck_for == entry.struck_for)
       and (entry.basis is none or later.entries[at].basis == entry.basis)
+      and (entry.particulars is none or later.entries[at].particulars == entry.particulars)
   }
 }
 
