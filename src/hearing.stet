@@ -39,6 +39,16 @@ pub fn Hearing.new(take trial: Trial) -> Hearing {
   Hearing { minutes_left: trial.minutes, trial, record }
 }
 
+// The moves that the court has to hear, for the claim on `play`.
+pub spec fn can_be_heard(record: Record, move: Move) -> Bool {
+  match move {
+    :ask(at) => record.entries.get(at) is some(entry) and entry.basis is none
+    :press(at) =>
+      record.entries.get(at) is some(entry) and entry.basis == :saw and entry.particulars is none
+    :object(at, _) => record.survives(at)
+  }
+}
+
 // This looks only at the record, so a refusal gives nothing away.
 pub fn Hearing.refusal(self, move: Move) -> Refusal? {
   entry = @record.entries.get(move.target()) else return :no_such_statement
@@ -54,9 +64,23 @@ pub fn Hearing.refusal(self, move: Move) -> Refusal? {
 
 pub fn Hearing.play(edit self, move: Move) -> Outcome {
   require @minutes_left > 0
-  claim if result is :refused(_) { self == old self } else { @minutes_left < old @minutes_left }
-  claim (old @record).leads_to(@record)
+  claim never panics except ["deep recursion"]
+  claim (result is not :refused(_)) == can_be_heard(old @record, move)
+  claim if result is :refused(_) {
+    self == old self
+  } else {
+    @minutes_left == max(old @minutes_left - if move is :object(_, _) { 5 } else { 1 }, 0)
+  }
+
   claim @trial == old @trial
+  claim (old @record).leads_to(@record)
+
+  // Nothing that the advocate does can bring a statement back.
+  claim every at in 0..@record.entries.size {
+    if @record.survives(at) { (old @record).survives(at) }
+  } by {
+    record.what_is_out_stays_out(old @record, @record, at)
+  }
 
   // The court learns something, or strikes something, only by the move that asks for it.
   claim every at, before in old @record.entries {

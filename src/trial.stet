@@ -32,11 +32,17 @@ pub data Trial {
   testimony: List<Testimony> = [],
   defense: List<Move> = [],  // One way to clear the goose of every count.
   epilogue: Text,            // What really happened, which is told after an acquittal.
+} where every at, given in testimony { given.fits(at, counts.size) }
+
+// Testimony has to bear on a count of the charge, and can be built only on an earlier statement.
+fn Testimony.fits(self, at: Size, count_total: Size) -> Bool {
+  if @basis.footing() is some(earlier) and earlier >= at { return false }
+  @statement.count < count_total
 }
 
 // Returns the new statement's position, for later testimony to build on.
 pub fn Trial.add(edit self, take testimony: Testimony) -> Size {
-  require testimony.statement.count < @counts.size
+  require testimony.fits(@testimony.size, @counts.size)
 
   @testimony.push(testimony)
   @testimony.size - 1
