@@ -17,6 +17,9 @@ pub fn write_record(edit out: Page, hearing: Hearing) {
 }
 
 pub fn tally(count: Size, finding: Finding) -> Text {
+  claim if finding.is_proved() { result.ends_with("She would be convicted.") }
+  claim if not finding.is_proved() { result.ends_with("She would be cleared.") }
+
   outlook = if finding.is_proved() { "She would be convicted." } else { "She would be cleared." }
   "Count {count + 1}: {page.sources(finding.accusers.size)} against her, {finding.defenders.size} for her. {outlook}"
 }

@@ -9,17 +9,15 @@ pub fn write(edit out: Page, record: Record, counts: [Count]) {
   out.heading("Judgment in the Village versus the Goose")
   out.paragraph(exclusions(record))
 
-  var penalties = List<Text>()
   for position, count in counts {
     finding = verdict.weigh(record, position)
     out.paragraph("Count {position + 1}: that {count.allegation}.")
     write_side(edit out, record, position, :accusing, finding.accusers)
     write_side(edit out, record, position, :defending, finding.defenders)
     out.paragraph(conclusion(finding))
-    if finding.is_proved() { penalties.push(count.penalty) }
   }
 
-  out.paragraph(order(penalties, counts.size))
+  out.paragraph(order(record, counts))
   out.paragraph("Signed, Honoria Quill, Justice of the Peace")
 }
 
@@ -83,6 +81,9 @@ fn citation(record: Record, at: Size) -> Text {
 }
 
 fn conclusion(finding: Finding) -> Text {
+  claim if finding.is_proved() { result.ends_with("The count is PROVED.") }
+  claim if not finding.is_proved() { result.ends_with("The count is DISMISSED.") }
+
   tally = "That makes {page.sources(finding.accusers.size)} against her, and {page.sources(finding.defenders.size)} for her."
   if finding.is_proved() {
     "{tally} The village has the lead of two that the law requires. The count is PROVED."
@@ -95,11 +96,30 @@ fn conclusion(finding: Finding) -> Text {
   }
 }
 
-fn order(penalties: [Text], count_total: Size) -> Text {
+fn penalties_due(record: Record, counts: [Count]) -> List<Text> {
+  claim result
+    == range_list(0, counts.size)
+      .filter(at => verdict.weigh(record, at).is_proved())
+      .map(at => counts[at].penalty)
+
+  var penalties = List<Text>()
+  for position, count in counts {
+    if verdict.weigh(record, position).is_proved() { penalties.push(count.penalty) }
+  }
+
+  penalties
+}
+
+fn order(record: Record, counts: [Count]) -> Text {
+  spec is_guilty = any at in 0..counts.size { verdict.weigh(record, at).is_proved() }
+  claim if is_guilty { result.starts_with("I find the goose GUILTY") }
+  claim if not is_guilty { result.starts_with("I find the goose NOT GUILTY") }
+
+  penalties = penalties_due(record, counts)
   if penalties.is_empty() {
     return "I find the goose NOT GUILTY. She leaves this court without a stain on her feathers."
   }
 
-  extent = if count_total == 1 { "" } else { " on {penalties.size} of the {count_total} counts" }
+  extent = if counts.size == 1 { "" } else { " on {penalties.size} of the {counts.size} counts" }
   "I find the goose GUILTY{extent}. {penalties.join(" ")}"
 }

@@ -26,6 +26,20 @@ test "an acquittal says what was struck and what fell" {
   expect text.contains("NOT GUILTY") and not text.contains("bell")
 }
 
+fn concluded(against: Size, in_favor: Size) -> Text {
+  conclusion(Finding { accusers: Villager.all[..against], defenders: Villager.all[..in_favor] })
+}
+
+test "a count's conclusion gives the reason that fits its sources" {
+  expect concluded(0, each(0..3))
+    == "Nothing is left against her but the Beadle's expression. The count is DISMISSED."
+  expect concluded(1, each(0..3)).ends_with("on one person's word. The count is DISMISSED.")
+  expect concluded(2, each(1..5)).ends_with("and has not got it. The count is DISMISSED.")
+  expect concluded(2, 0).ends_with("that the law requires. The count is PROVED.")
+  expect concluded(3, 1).ends_with("that the law requires. The count is PROVED.")
+  expect concluded(2, 1).starts_with("That makes 2 sources against her, and 1 source for her.")
+}
+
 // Each step questions a witness fully, and then may object.
 test "a judgment quotes all that's still in the record, and nothing else" (
   which: u8,
