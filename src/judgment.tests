@@ -1,7 +1,8 @@
 import ./docket
 import ./hearing { Hearing }
 import ./helpers { lady_day_after, unwrapped }
-import ./record { Ground }
+import ./invented { Sketches }
+import ./record { Ground, Statement }
 
 fn judgment_of(hearing: Hearing) -> Text {
   var out = Page()
@@ -63,5 +64,82 @@ test "a judgment quotes all that's still in the record, and nothing else" (
   expect text.contains("NOT GUILTY") == hearing.clears_the_goose()
   for position, count in trial.counts {
     expect text.contains(count.penalty) == verdict.weigh(hearing.record, position).is_proved()
+  }
+}
+
+test "a citation says how the witness was shown to know, and names whom they repeat" {
+  var record =
+    Record(Villager.all[..6].map(witness => Statement { witness, count: 0, words: "She ran." }))
+  record.note_basis(1, :saw)
+  record.note_basis(2, :rumor(:carrier))
+  record.note_basis(3, :repeated(2))
+  record.note_basis(4, :guessed)
+  record.note_basis(5, :reasoned(1))
+
+  expect List.filled_by(6, at => citation(record, at)) == [
+    `Mr Bannock, unquestioned, says: "She ran." (1)`,
+    `Mrs Pell, as an eyewitness, says: "She ran." (2)`,
+    `Mr Tuck, repeating Jem Dray, says: "She ran." (3)`,
+    `Reverend Mole, repeating Mr Tuck, says: "She ran." (4)`,
+    `Colonel Bragg, in a guess that was left standing, says: "She ran." (5)`,
+    `Miss Larch, reasoning from statement 2, says: "She ran." (6)`,
+  ]
+}
+
+fn expected_side(heading: Str, record: Record, accounts: Map<Villager, List<Size>>) -> Text {
+  var text = if accounts.is_empty() { "" } else { "{heading} " }
+  for source, account in accounts {
+    text += "- "
+    for at in account { text += "{citation(record, at)} " }
+    if account.size > 1 {
+      text += "That is {source.title}'s account {account.size} times over, and I count it once. "
+    }
+  }
+
+  text
+}
+
+test "in any trial, each survivor is cited once, under its own count, side and source" (
+  sketches: Sketches,
+) {
+  hearing = invented.played(sketches)
+  var expected = "", penalties = List<Text>()
+  for position, count in hearing.trial.counts {
+    against = invented.accounts(hearing, position, :accusing)
+    in_favor = invented.accounts(hearing, position, :defending)
+    expected += "Count {position + 1}: that {count.allegation}. "
+    expected += expected_side("Against the goose:", hearing.record, against)
+    expected += expected_side("For the goose:", hearing.record, in_favor)
+    expected += conclusion(Finding { accusers: against.keys(), defenders: in_favor.keys() }) + " "
+    if against.size >= in_favor.size + 2 { penalties.push(count.penalty) }
+  }
+
+  expected += if penalties.is_empty() {
+    "I find the goose NOT GUILTY. She leaves this court without a stain on her feathers."
+  } else {
+    "I find the goose GUILTY on {penalties.size} of the 2 counts. {penalties.join(" ")}"
+  }
+
+  expect judgment_of(hearing).cut_text("= ").1
+    == "{exclusions(hearing.record)} {expected} Signed, Honoria Quill, Justice of the Peace"
+}
+
+test "in any trial, the judgment lists exactly what was struck and what fell" (sketches: Sketches) {
+  hearing = invented.played(sketches)
+  var struck = List<Size>(), fallen = List<Size>()
+  for at, origin in invented.surviving_origins(hearing) {
+    if origin is not none { continue }
+    if hearing.record.entries[at].struck_for is none { fallen.push(at) } else { struck.push(at) }
+  }
+
+  text = judgment_of(hearing)
+  expect text.contains("Nothing was struck out") == struck.is_empty()
+  expect text.contains("fell too") == not fallen.is_empty()
+  if not struck.is_empty() {
+    expect text.contains("I have struck out {page.statements(struck)}.")
+  }
+
+  if not fallen.is_empty() {
+    expect text.contains("stand on, {page.statements(fallen)} fell too.")
   }
 }
