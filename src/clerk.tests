@@ -1,5 +1,7 @@
 import ./helpers { lady_day_after, unwrapped }
+import ./invented { Sketches }
 import ./trial { Move }
+import ./trials/michaelmas
 
 fn record_after(moves: [Move]) -> Text {
   var out = Page()
@@ -34,4 +36,59 @@ test "the notes have only the answers that were given" {
   expect notes_after([:ask(1)])
     == "2. Mrs Pell: \"I saw it for myself. Very little gets past me, sealed or otherwise.\""
   expect notes_after([:ask(1), :press(1)]).contains("The shutters were closed")
+}
+
+test "the clerk's note gives each way of knowing, and names the right teller" {
+  var hearing = Hearing(michaelmas.script())
+  moves: List<Move> = [:ask(1), :ask(2), :ask(3), :ask(4), :ask(6), :ask(7), :press(6)]
+  for move in moves { expect hearing.play(move) == :answered }
+
+  expect [1, 2, 3, 4, 6, 7].map(at => source_note(hearing.record, hearing.record.entries[at])) == [
+    "had it from Jem Dray, who is not in court",
+    "had it from Mr Tuck, statement 2",
+    "reasoned it from statement 2",
+    "assumed it",
+    "claims to have seen it from the mill roof",
+    "claims to have seen it, and can be pressed",
+  ]
+}
+
+fn expected_line(hearing: Hearing, at: Size) -> Text {
+  entry = hearing.record.entries[at]
+  witness = entry.statement.witness
+  note = source_note(hearing.record, entry)
+  if entry.struck_for is some(ground) { return "[STRUCK as {ground.name}] {witness.title}" }
+  if invented.surviving_origins(hearing)[at] is none {
+    return "[FALLEN] {witness.title}, who {note}"
+  }
+
+  var line = "{witness.title}, {witness.role}"
+  if entry.statement.side == :defending { line += ", FOR THE GOOSE" }
+  line += ": \"Tale {at + 1}.\""
+  if entry.basis is not none { line += " [{note}]" }
+  line
+}
+
+test "in any trial, the record lists each statement under its count, with its side and its fate" (
+  sketches: Sketches,
+) {
+  hearing = invented.played(sketches)
+  var expected = List<Text>()
+  for position, count in hearing.trial.counts {
+    expected.push("COUNT {position + 1}: that {count.allegation}.")
+    for at, sketch in sketches {
+      if sketch.count == position { expected.push("{at + 1}. {expected_line(hearing, at)}") }
+    }
+
+    against = invented.accounts(hearing, position, :accusing).size
+    in_favor = invented.accounts(hearing, position, :defending).size
+    expected.push("Count {position + 1}: {page.sources(against)} against her, {in_favor} for her.")
+    expected.push(
+      if against >= in_favor + 2 { "She would be convicted." } else { "She would be cleared." }
+    )
+  }
+
+  var out = Page()
+  write_record(edit out, hearing)
+  expect unwrapped(out) == expected.join(" ")
 }

@@ -1,4 +1,7 @@
 import ./helpers { lady_day_after, unwrapped }
+import ./invented { Knowledge, Sketches }
+import ./record { Side }
+import ./trials/michaelmas
 
 // What's told of `move` in the Lady Day trial, after the earlier moves.
 fn told(earlier: [Move], move: Move) -> Text {
@@ -46,4 +49,108 @@ test "an overruled objection says what's missing" {
 
 test "a repeated question is read back" {
   expect told([:ask(4)], :ask(4)).contains("reads it back. 5. Colonel Bragg: \"Didn't see it.")
+}
+
+test "a pressed witness gives their own follow-up" {
+  expect told([:ask(0)], :press(0)).starts_with(
+    "You: \"Where were you exactly, and when, Mr Bannock?\" Mr Bannock: \"The middle of the green,"
+  )
+}
+
+test "a refusal says why" {
+  expect told([], :ask(6)) == "The statements are numbered from 1 to 6."
+  expect told([], :press(1)) == "First find out how the witness knows: ask 2"
+  expect told([:ask(4)], :press(4)).starts_with("Only an eyewitness can be pressed")
+  expect told([:ask(4), :object(4, :guesswork)], :object(4, :hearsay))
+    == "Statement 5 is already out of the record."
+}
+
+test "a ruling gives the reason that fits the witness" {
+  expect told([:ask(2)], :object(2, :hearsay)).starts_with(
+    "You: \"Objection! Statement 3 is hearsay.\" Dame Honoria: \"Upheld. Mr Tuck is only passing it on"
+  )
+  expect told([:ask(2)], :object(2, :guesswork)).contains("Overruled. Mr Tuck was told it.")
+  expect told([:ask(4)], :object(4, :guesswork)).contains("Upheld. Colonel Bragg has assumed it.")
+  expect told([:ask(4)], :object(4, :hearsay)).contains("Overruled. Colonel Bragg saw nothing")
+  expect told([:ask(0)], :object(0, :hearsay)).contains("Overruled. Mr Bannock claims to have seen")
+}
+
+test "a ruling names the other witness or statement that it turns on" {
+  var out = Page(), hearing = Hearing(michaelmas.script())
+  moves: List<Move> = [
+    :ask(3),
+    :object(3, :hearsay),
+    :ask(6),
+    :press(6),
+    :ask(7),
+    :press(7),
+    :object(7, :blind),
+  ]
+  for move in moves { play(edit out, edit hearing, move) }
+
+  expect unwrapped(out).contains("Overruled. Colonel Bragg may reason from statement 2 for")
+  expect unwrapped(out).contains(
+    "Miss Larch was looking from the footbridge, and Old Nat has told us that it was buried in mist."
+  )
+}
+
+test "in any trial, what's told of a move is what it did to the record" (
+  sketches: Sketches,
+  is_last_first: Bool,
+) {
+  var hearing = Hearing(invented.script(sketches)), moves = invented.moves(sketches)
+  if is_last_first { moves.sort_by(move => -move.target()) }
+
+  for move in moves {
+    before = copy hearing
+    var out = Page()
+    play(edit out, edit hearing, move)
+    text = unwrapped(out)
+
+    stood = invented.surviving_origins(before).map(origin => origin is not none)
+    stands = invented.surviving_origins(hearing).map(origin => origin is not none)
+    is_ruled_on = move is :object(_, _) and stood[move.target()]
+    expect text.contains("Upheld.") == (is_ruled_on and not stands[move.target()])
+    expect text.contains("Overruled.") == (is_ruled_on and stands[move.target()])
+    for at in 0..sketches.size {
+      has_toppled = stood[at] and not stands[at] and not (is_ruled_on and at == move.target())
+      expect text.contains("Down goes statement {at + 1},") == has_toppled
+    }
+
+    for count in 0..2 {
+      has_moved = Side.all.any(
+        side => invented.accounts(before, count, side).size
+          != invented.accounts(hearing, count, side).size
+      )
+      expect text.contains(clerk.tally(count, verdict.weigh(hearing.record, count))) == has_moved
+    }
+  }
+}
+
+// All that the court says in these moves, and then reads back.
+fn proceedings(sketches: Sketches, moves: [Move]) -> List<Text> {
+  var out = Page(), hearing = Hearing(invented.script(sketches))
+  for move in moves { play(edit out, edit hearing, move) }
+  clerk.write_record(edit out, hearing)
+  clerk.write_notes(edit out, hearing)
+  out.lines
+}
+
+test "nothing said in court depends on an answer that wasn't asked for" (
+  sketches: Sketches,
+  other: Knowledge,
+) {
+  var altered = copy sketches, moves = invented.moves(sketches)
+  for at, sketch in sketches {
+    are_both_sightings = sketch.knowledge is :saw(_, _, _) and other is :saw(_, _, _)
+    if sketch.treatment == :ignore or (sketch.treatment == :ask and are_both_sightings) {
+      altered[at].knowledge = other
+    }
+
+    // A refusal or a ruling mustn't give it away either.
+    if sketch.treatment == :ignore { moves.push(:press(at)) }
+    for ground in Ground.all { moves.push(:object(at, ground)) }
+  }
+
+  expect proceedings(altered, moves) == proceedings(sketches, moves)
 }

@@ -72,7 +72,7 @@ pub fn script(sketches: [Sketch]) -> Trial {
         side: sketch.side,
         words: "Tale {at + 1}.",
       },
-      answer: "My answer is {sketch.knowledge}.",
+      answer: "My answer is {sketch.basis(at)}.",
       basis: sketch.basis(at),
       when_pressed: sketch.follow_up(),
     })
