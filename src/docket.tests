@@ -1,7 +1,9 @@
 // What has to be true of every trial's script.
 import ./hearing { Hearing }
 import ./record { Ground }
-import ./verdict
+import ./trial { Trial }
+import ./verdict { Finding }
+import ./village { Villager }
 
 test "doing nothing loses every count" {
   hearing = Hearing(trials[each(0..trials.size)])
@@ -57,4 +59,74 @@ test "after the first trial, striking whatever comes first runs out of time" {
   }
 
   expect not hearing.clears_the_goose()
+}
+
+// The rulings go by a script's facts, and the player goes by its prose, so the two have to agree.
+
+// The word by which other witnesses refer to someone.
+fn calling_name(person: Villager) -> Text {
+  words = person.title.words().list()
+  if person is :colonel | :child | :brother { words[0] } else { words[words.size - 1] }
+}
+
+test "an answer names the person whom it's traced to, and nobody else" {
+  testimony = trials[each(0..trials.size)].testimony
+  given = testimony[each(0..testimony.size)]
+  traced_to: List<Villager> = match given.basis {
+    :repeated(earlier) | :reasoned(earlier) => [testimony[earlier].statement.witness]
+    :rumor(teller) => [teller]
+    :saw | :guessed => []
+  }
+
+  expect Villager.all.filter(person => given.answer.contains(calling_name(person))) == traced_to
+  expect not traced_to.has(given.statement.witness)
+}
+
+// Otherwise the repeater wouldn't topple with the teller's statement.
+test "a rumor's teller isn't in court" {
+  testimony = trials[each(0..trials.size)].testimony
+  for given in testimony {
+    expect not testimony.any(other => given.basis == :rumor(other.statement.witness))
+  }
+}
+
+// Of "the deckchair by the rectory wall", this is "rectory wall".
+fn landmark(place: Str) -> Text { place.split_text("the ").last() else place }
+
+test "a pressed witness mentions their own place, and any place whose view they spoil" {
+  for given in trials[each(0..trials.size)].testimony {
+    follow_up = given.when_pressed else continue
+    said = follow_up.answer.replace("\n", " ").lower_ascii()
+    expect said.contains(landmark(follow_up.particulars.place))
+    if follow_up.particulars.obstacle is some(obstacle) {
+      expect said.contains(landmark(obstacle.place))
+    }
+  }
+}
+
+fn fully_questioned(trial: Trial) -> Hearing {
+  var hearing = Hearing(trial)
+  for at in 0..trial.testimony.size { expect hearing.play(:ask(at)) == :answered }
+  hearing
+}
+
+test "once everyone has been asked, each count has the sources that their answers give" {
+  // Read from the witnesses' words, and not from what the script traces them to.
+  answer_key: List<List<Finding>> = [
+    [Finding { accusers: [:baker, :postmistress, :colonel, :carrier], defenders: [] }],
+    [
+      Finding { accusers: [:baker, :colonel, :constable, :thatcher], defenders: [] },
+      Finding { accusers: [:peddler, :doctor, :laundress, :vicar], defenders: [:brother] },
+    ],
+    [
+      Finding { accusers: [:carrier, :colonel], defenders: [] },
+      Finding { accusers: [:baker, :doctor, :thatcher, :teacher], defenders: [] },
+      Finding { accusers: [:constable, :innkeeper, :vicar, :laundress], defenders: [:child] },
+    ],
+  ]
+
+  which = each(0..trials.size)
+  record = fully_questioned(trials[which]).record
+  expect List.filled_by(trials[which].counts.size, count => verdict.weigh(record, count))
+    == answer_key[which]
 }
