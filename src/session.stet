@@ -3,7 +3,7 @@ import ./clerk
 import ./command { Command }
 import ./courtroom
 import ./docket
-import ./hearing { Hearing, objection_minutes, question_minutes }
+import ./hearing { Hearing, can_be_heard, objection_minutes, question_minutes }
 import ./hint
 import ./judgment
 import ./page { Page }
@@ -16,6 +16,8 @@ pub type Session {
   hearing: Hearing,
   pub readonly phase: Phase,
 }
+  // The court never sits past teatime.
+  claim if @phase == :sitting { @hearing.minutes_left > 0 }
 
 pub fn start(edit out: Page) -> Session {
   out.heading("The Village Versus the Goose")
@@ -33,7 +35,38 @@ fn open_trial(edit out: Page, position: Size) -> Session {
   Session { position, hearing, phase: :sitting }
 }
 
+spec fn understood(line: Str) -> Command? {
+  command.parse(line) catch _ { return none }
+}
+
+// True of a command that only reads, or that the court can't act on.
+spec fn Session.is_free(self, order: Command) -> Bool {
+  match order {
+    :record | :notes | :hint | :help => true
+    :move(move) => @phase != :sitting or not can_be_heard(@hearing.record, move)
+    :rest => @phase != :sitting
+    :next => @position == docket.trials.size - 1
+    :again | :quit => false
+  }
+}
+
 pub fn Session.respond(edit self, edit out: Page, line: Str) {
+  spec order = understood(line)
+  claim if order is none { self == old self }
+  claim if order is some(given) and (old self).is_free(given) { self == old self }
+
+  // Every answer and strike in the record was there already, or is the one that this line asks for.
+  claim every at, entry in @hearing.record.entries {
+    before = (old @hearing.record.entries).get(at)
+    (entry.basis is none or entry.basis == before?.basis or order == :move(:ask(at)))
+      and (entry.particulars is none
+        or entry.particulars == before?.particulars
+        or order == :move(:press(at)))
+      and (entry.struck_for is none
+        or entry.struck_for == before?.struck_for
+        or (entry.struck_for is some(ground) and order == :move(:object(at, ground))))
+  }
+
   if line.is_blank() { return }
 
   _ = @obey(edit out, command.parse(line)) catch mistake { out.paragraph(mistake.advice) }
@@ -47,13 +80,17 @@ fn Session.obey(edit self, edit out: Page, order: Command) {
     :move(move) => {
       courtroom.play(edit out, edit @hearing, move)
       if @hearing.minutes_left == 0 {
-        @close(edit out, "The urn is wheeled in. The hearing is over.")
+        @phase = :judged
+        @write_ending(edit out, "The urn is wheeled in. The hearing is over.")
       }
     }
-    :rest => @close(
-      edit out,
-      "You sit down. Marjorie was on the chair, and the court waits while this is resolved.",
-    )
+    :rest => {
+      @phase = :judged
+      @write_ending(
+        edit out,
+        "You sit down. Marjorie was on the chair, and the court waits while this is resolved.",
+      )
+    }
     :record => clerk.write_record(edit out, @hearing)
     :notes => clerk.write_notes(edit out, @hearing)
     :hint => out.paragraph(hint.consult(@hearing))
@@ -70,7 +107,7 @@ fn Session.obey(edit self, edit out: Page, order: Command) {
 
 fn Session.is_last(self) -> Bool { @position == docket.trials.size - 1 }
 
-fn Session.close(edit self, edit out: Page, last_words: Str) {
+fn Session.write_ending(self, edit out: Page, last_words: Str) {
   out.paragraph(last_words)
   judgment.write(edit out, @hearing.record, @hearing.trial.counts)
   out.heading("Afterward")
@@ -81,7 +118,6 @@ fn Session.close(edit self, edit out: Page, last_words: Str) {
       "Marjorie gives you a long look, first with one eye and then with the other. It could have been won."
     }
   )
-  @phase = :judged
 }
 
 fn Session.write_prompt(self, edit out: Page) {

@@ -1,3 +1,5 @@
+import ./trial { Move }
+
 type Number = Int where 0 <= it <= 15
 
 type Step =
@@ -65,4 +67,50 @@ test "every objection to every fully questioned statement is ruled on as scripte
       expect out.lines.any(row => row.contains(ruling))
     }
   }
+}
+
+// The moves that a step's lines stand for. There's no statement 0.
+fn Step.moves(self) -> List<Move> {
+  match self {
+    :ask(number) if number > 0 => [:ask(number - 1)]
+    :press(number) if number > 0 => [:press(number - 1)]
+    :object(number, ground) if number > 0 => [:object(number - 1, ground)]
+    :examine(number, ground) if number > 0 => [
+      :ask(number - 1),
+      :press(number - 1),
+      :object(number - 1, ground),
+    ]
+    else => []
+  }
+}
+
+test "each typed move is played once, until tea" (first: u8, steps: List<Step>) {
+  var out = Page()
+  var game = open_trial(edit out, Int(first) % docket.trials.size)
+  var hearing = Hearing(docket.trials[Int(first) % docket.trials.size])
+  for step in steps.filter(step => step is not :word(_) | :anything(_)) {
+    for line in step.lines() { game.respond(edit out, line) }
+    for move in step.moves() {
+      if hearing.minutes_left > 0 { _ = hearing.play(move) }
+    }
+
+    expect game.hearing == hearing
+    expect game.phase == if hearing.minutes_left > 0 { :sitting } else { :judged }
+  }
+}
+
+test "the epilogue is told only once she's cleared of every count" {
+  var opening = Page(), out = Page()
+  var game = open_trial(edit opening, each(0..docket.trials.size))
+  trial = copy game.hearing.trial
+  is_complete = each(true, false)
+  for move in trial.defense[..trial.defense.size - if is_complete { 0 } else { 1 }] {
+    _ = game.hearing.play(move)
+  }
+
+  game.respond(edit out, "rest")
+  shown = flattened(out.lines.join(" "))
+  expect shown.contains("I find the goose NOT GUILTY") == is_complete
+  expect shown.contains(flattened(trial.epilogue)) == is_complete
+  expect shown.contains("It could have been won.") == not is_complete
 }
