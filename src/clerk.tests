@@ -38,6 +38,10 @@ test "the notes have only the answers that were given" {
   expect notes_after([:ask(1), :press(1)]).contains("The shutters were closed")
 }
 
+test "the notes keep an answer after its statement is struck" {
+  expect notes_after([:ask(4), :object(4, :guesswork)]) == notes_after([:ask(4)])
+}
+
 test "the clerk's note gives each way of knowing, and names the right teller" {
   var hearing = Hearing(michaelmas.script())
   moves: List<Move> = [:ask(1), :ask(2), :ask(3), :ask(4), :ask(6), :ask(7), :press(6)]

@@ -4,6 +4,17 @@ expect parse("I object to statement 3 as hearsay!") == :move(:object(2, :hearsay
 expect parse("I rest my case.") == :rest
 expect parse("r") == :record
 
+test "each word and its short forms give their own command" {
+  expect parse("{each("ask", "a")} 2") == :move(:ask(1))
+  expect parse("{each("press", "p")} 2") == :move(:press(1))
+  expect parse("{each("object", "objection", "o")} 2 stale") == :move(:object(1, :stale))
+  expect parse(each("record", "r")) == :record
+  expect parse(each("notes", "n")) == :notes
+  expect parse(each("hint", "goose")) == :hint
+  expect parse(each("help", "rules", "?")) == :help
+  expect parse(each("quit", "exit")) == :quit
+}
+
 test "every ground can be given by its name or its first letter" {
   ground = each(Ground.all)
   expect parse("object 4 {ground.name}") == :move(:object(3, ground))

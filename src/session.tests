@@ -114,3 +114,35 @@ test "the epilogue is told only once she's cleared of every count" {
   expect shown.contains(flattened(trial.epilogue)) == is_complete
   expect shown.contains("It could have been won.") == not is_complete
 }
+
+// The reply to `line` at the start of the trial at this position in the docket.
+fn first_reply(position: Size, line: Str) -> Text {
+  var opening = Page(), out = Page()
+  var game = open_trial(edit opening, position)
+  game.respond(edit out, line)
+  flattened(out.lines.join(" "))
+}
+
+test "the game opens with the grounds and the statements" {
+  var out = Page()
+  _ = start(edit out)
+  shown = flattened(out.lines.join(" "))
+  for ground in Ground.all { expect shown.contains("{ground.name} {ground.meaning}") }
+  for given in docket.trials[0].testimony { expect shown.contains(given.statement.words) }
+}
+
+test "each command that only reads, and each mistake, gets its own reply" {
+  expect first_reply(0, "record").starts_with("COUNT 1:")
+  expect first_reply(0, "notes").starts_with("You have asked nothing yet.")
+  expect first_reply(0, "hint").starts_with("Marjorie stares at Mrs Pell.")
+  expect first_reply(0, "help").starts_with("You speak for the goose.")
+  expect first_reply(0, "honk").starts_with("The magistrate does not follow you.")
+  expect first_reply(0, "ask").starts_with("Which statement?")
+  expect first_reply(0, "object 1").starts_with("On which ground")
+}
+
+test "the next trial is offered only if there is one" {
+  position = each(0..docket.trials.size)
+  expect first_reply(position, "rest").contains("[The court has risen] next")
+    == (position + 1 < docket.trials.size)
+}
