@@ -1,7 +1,6 @@
 // What has to be true of every trial's script.
 import ./hearing { Hearing }
 import ./record { Ground }
-import ./trial { Trial }
 import ./verdict { Finding }
 import ./village { Villager }
 
@@ -39,7 +38,11 @@ test "whoever spoils another's view is a sound eyewitness" {
   sightings = testimony.filter_map(given => given.when_pressed?.particulars)
   for sighting in sightings {
     obstacle = sighting.obstacle else continue
-    if obstacle.place == sighting.place { continue }
+    if obstacle.place == sighting.place {
+      expect sightings.count(other => other.place == sighting.place) == 1
+      continue
+    }
+
     expect sighting.other_day is none
     expect not sightings.any(other => other.obstacle?.place == sighting.place)
   }
@@ -104,10 +107,19 @@ test "a pressed witness mentions their own place, and any place whose view they 
   }
 }
 
-fn fully_questioned(trial: Trial) -> Hearing {
-  var hearing = Hearing(trial)
-  for at in 0..trial.testimony.size { expect hearing.play(:ask(at)) == :answered }
-  hearing
+// What a witness lets slip, and the day that it points to.
+const seasonal_clues: List<(Text, Text)> = [
+  ("carol singers", "at Christmas"),
+  ("Daffodils", "at Easter"),
+]
+
+test "a sighting is from another day exactly when the witness lets that day slip" {
+  for given in trials[each(0..trials.size)].testimony {
+    follow_up = given.when_pressed else continue
+    said = follow_up.answer.replace("\n", " ")
+    slip = seasonal_clues.first_where(((clue, _)) => said.contains(clue))
+    expect follow_up.particulars.other_day == slip.map(((_, day)) => day)
+  }
 }
 
 test "once everyone has been asked, each count has the sources that their answers give" {
@@ -126,7 +138,8 @@ test "once everyone has been asked, each count has the sources that their answer
   ]
 
   which = each(0..trials.size)
-  record = fully_questioned(trials[which]).record
-  expect List.filled_by(trials[which].counts.size, count => verdict.weigh(record, count))
+  var hearing = Hearing(trials[which])
+  for at in 0..hearing.record.entries.size { expect hearing.play(:ask(at)) == :answered }
+  expect List.filled_by(trials[which].counts.size, count => verdict.weigh(hearing.record, count))
     == answer_key[which]
 }
