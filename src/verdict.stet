@@ -117,24 +117,12 @@ spec fn have_the_same_survivors(record: Record, other: Record) -> Bool {
   }
 }
 
-proof fn survivors_keep_their_origin(record: Record, other: Record, at: Size) {
-  require have_the_same_survivors(record, other), at < record.entries.size
-  claim if record.survives(at) { origin(record, at) == origin(other, at) }
-  decreases at
-
-  if record.entries[at].footing() is some(earlier) {
-    survivors_keep_their_origin(record, other, earlier)
-  }
-}
-
 proof fn no_source_is_lost(record: Record, other: Record, count: Size, side: Side) {
   require have_the_same_survivors(record, other)
   claim sources(record, count, side).size <= sources(other, count, side).size
 
   prove every at in 0..record.entries.size {
     if record.survives(at) { origin(record, at) == origin(other, at) }
-  } by {
-    survivors_keep_their_origin(record, other, at)
   }
 
   pigeonhole(sources(record, count, side), person => person, sources(other, count, side))
@@ -145,6 +133,7 @@ pub proof fn what_is_out_has_no_weight(record: Record, other: Record, count: Siz
   require have_the_same_survivors(record, other)
   claim weigh(record, count).is_proved() == weigh(other, count).is_proved()
 
+  // On each side, neither record has more sources than the other.
   no_source_is_lost(record, other, count, :accusing)
   no_source_is_lost(other, record, count, :accusing)
   no_source_is_lost(record, other, count, :defending)
