@@ -8,6 +8,9 @@
 - **May the advocate's time be limited?** The spec is silent. Without a limit, trying every ground
   on every statement always wins, so the court rises for tea. The limit ends the hearing, and never
   turns down an objection that has been made.
+- **Does an obstacle still count once the witness who mentioned it is struck, or spoke of another
+  day?** Here it does, since an objection goes by all that has been brought out. So a struck witness
+  could help to strike another. None of the three trials allows it, and a test keeps it so.
 
 ## Rules that must always hold
 1. The goose is judged only on statements that are still in the record.
@@ -28,6 +31,7 @@
 - "Blind" needs both the witness's place and the obstacle to have come out, in either order.
 - An overruled objection may be made again. One to a statement that's already out isn't heard.
 - Testimony for the goose can be struck or toppled like any other.
+- Someone who is a source on both sides of a count is counted once on each.
 - Only a witness who has claimed to be an eyewitness can be pressed.
 - A question that's asked twice is read back, and takes no time. Hints take none either.
 - A move that's begun before tea is heard in full, and judgment follows at once.

@@ -34,19 +34,47 @@ so repeaters count as one source, and statements topple, only once you have aske
 These hold for any trial, in any order of play:
 - A count's sources are exactly the people to whom its surviving statements trace back, each counted
   once. It takes a lead of two to prove a count, so one person's account never convicts her.
+- Statements that are out carry no weight. Whoever made them and whatever they said, each count is
+  decided the same way.
 - An objection to a statement in the record is upheld exactly when its ground applies to what has
   been brought out. An overruled one leaves the record as it was.
 - A statement is out exactly when it was struck, or is known to be built on one that's out. It never
   comes back during that hearing.
-- The record gains an answer only by the question that asks for it, and only an upheld objection
-  strikes anything. A move that's refused changes nothing, not even the clock.
+- Asking enters how the script says that witness knows, and pressing an eyewitness enters their own
+  place, day and obstacle. No move changes the script.
+- The record gains an answer only by the line that asks for it, and only an upheld objection strikes
+  anything.
+- A move that's heard takes the minutes in the table above, or all that are left, and the court never
+  sits past teatime. A line that isn't understood, a move that's refused and a command that only
+  reads change nothing, not even the clock.
+- A count's conclusion ends in PROVED if it's proved, and otherwise in DISMISSED, and the clerk's
+  tally likewise. The order begins with GUILTY if any count is proved, and otherwise with NOT GUILTY.
+  The penalties chosen for it are exactly those of the proved counts.
 
 ## What's only tested
-- Reading commands, and all the wording: that the written judgment quotes what survives, omits what
-  doesn't and passes the right sentence, and that no answer is printed before it's asked for.
+The proofs begin once a line has been read as a command, take a script's facts as given, and stop
+before the sentences are put on the page. So these are only tested:
+- Reading commands, and that each typed move is handed to the hearing, once.
+- Putting the judgment and the clerk's record together: that each survivor is quoted once, under its
+  own count and side, that nothing else is quoted, and that each count gets its own conclusion and
+  penalty. These, and what's announced after each move, are compared with a plain model on generated
+  trials.
+- That nothing said in court depends on an answer that hasn't been asked for. Hints are the
+  exception, since the goose knows the script.
+- That each script's facts agree with its prose: whom a witness names, and their place and day.
 - The three trials: each is lost by doing nothing, and can be won in time, even after asking every
-  question. Every ruling on a fully questioned statement matches an answer key.
+  question. Once everything has been asked, each ruling and each count's sources match an answer key.
+- The rest of the wording, the hints and the width of lines.
+
+## What's checked as it runs
+- Testimony has to bear on a count of the charge, be built only on an earlier statement, and have a
+  follow-up exactly if it's a sighting. The scripts are put together, and so checked, during the build.
+- Applying a move to the record is proved not to crash, short of running out of stack or memory. The
+  narration isn't, and stops the game if it finds that a fact it needs is missing.
 
 ## The code
 `src/record.stet` and `src/verdict.stet` are the law, and `src/hearing.stet` runs a trial under it.
-To add a trial, write a script like those in `src/trials/`, and list it in `src/docket.stet`.
+`src/invented.tests` has the generated trials and the plain model.
+
+To add a trial, write a script like those in `src/trials/`, and list it in `src/docket.stet`. Then add
+it to the answer keys in `src/docket.tests` and `src/session.tests`, along with any seasonal clue.
