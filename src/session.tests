@@ -146,3 +146,14 @@ test "the next trial is offered only if there is one" {
   expect first_reply(position, "rest").contains("[The court has risen] next")
     == (position + 1 < docket.trials.size)
 }
+
+test "a line about a statement doesn't end the hearing or throw it away" {
+  var out = Page()
+  var game = open_trial(edit out, 0)
+  for line in ["ask 5", "object 5 guesswork"] { game.respond(edit out, line) }
+
+  before = copy game
+  game.respond(edit out, each("next statement", "the statement again", "on to the rest"))
+  expect game.phase == :sitting and game.position == 0
+  expect game.hearing.record == before.hearing.record
+}
