@@ -33,3 +33,21 @@ test "an objection needs exactly one ground" {
 test "anything else isn't understood" {
   expect parse(each("", "the", "rest 2", "quit it", "gänse")) fails :unknown
 }
+
+// The words that are left once "I ... my case" is taken off the ends of a line.
+fn without_formalities(line: Str) -> Text {
+  var bare = line.words().list().join(" ")
+  for ending in [" my case", " the case", " case"] { bare = copy bare.trim_suffix(ending) }
+  bare.trim_prefix("i ")
+}
+
+test "a line can end the hearing or throw it away only if it says nothing else" {
+  vocabulary = fillers + ["", "2", "case", "rest", "again", "next", "quit", "exit"]
+  pairs = vocabulary.flat_map(first => vocabulary.map(second => "{first} {second}"))
+  for line in pairs.flat_map(start => pairs.map(end => "{start} {end}")) {
+    order = parse(line) catch _ { continue }
+    if order is :rest | :again | :next | :quit {
+      expect without_formalities(line) is "rest" | "again" | "next" | "quit" | "exit"
+    }
+  }
+}
