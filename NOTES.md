@@ -36,4 +36,6 @@
 - A question that's asked twice is read back, and takes no time. Hints take none either.
 - A move that's begun before tea is heard in full, and judgment follows at once.
 - `next` and `again` work at any time, whatever the verdict. Nothing is saved between runs.
+- `rest`, `again`, `next` and `quit` can't be undone, so they have to be all that the line says, apart
+  from a form such as "I rest my case". "Next statement" isn't understood.
 - Quitting, or the end of the input, leaves without a judgment.

@@ -16,7 +16,10 @@ const separators = ascii_set(" \t\r.,:;!\"")
 
 pub fn parse(line: Str) -> Command {
   lowered = line.lower_ascii()
-  words = lowered.split_in(separators).filter(word => not word.is_empty() and not fillers.has(word))
+  typed = lowered.split_in(separators).filter(word => not word.is_empty())
+  if final_command(typed.join(" ")) is some(order) { return order }
+
+  words = typed.filter(word => not fillers.has(word))
   match words[..] {
     ["ask" | "a", number] => :move(:ask(position(number)))
     ["press" | "p", number] => :move(:press(position(number)))
@@ -28,11 +31,18 @@ pub fn parse(line: Str) -> Command {
     ["notes" | "n"] => :notes
     ["hint" | "goose"] => :hint
     ["help" | "rules" | "?"] => :help
-    ["rest"] | ["rest", "case"] => :rest
-    ["again"] => :again
-    ["next"] => :next
-    ["quit" | "exit"] => :quit
     else => fail Mistake.unknown
+  }
+}
+
+// These can't be undone, so no filler is skipped: "next statement" doesn't ask for the next trial.
+fn final_command(phrase: Str) -> Command? {
+  match phrase.trim_prefix("i ") {
+    "rest" | "rest case" | "rest my case" | "rest the case" => :rest
+    "again" => :again
+    "next" => :next
+    "quit" | "exit" => :quit
+    else => none
   }
 }
 

@@ -12,7 +12,9 @@ test "each word and its short forms give their own command" {
   expect parse(each("notes", "n")) == :notes
   expect parse(each("hint", "goose")) == :hint
   expect parse(each("help", "rules", "?")) == :help
-  expect parse(each("quit", "exit")) == :quit
+  expect parse(each("rest", "I rest", "rest my case", "Rest the case!")) == :rest
+  expect parse("again") == :again and parse("Next!") == :next
+  expect parse(each("quit", "exit", "I quit")) == :quit
 }
 
 test "every ground can be given by its name or its first letter" {
