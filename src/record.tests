@@ -64,6 +64,19 @@ test "a witness is blind only when both their place and its obstacle have come o
   expect record.upheld_grounds(1) == []
 }
 
+test "fog at Christmas doesn't blind a witness to the day of the charge" {
+  var record = unquestioned(2)
+  for at in 0..2 { record.note_basis(at, :saw) }
+  record.note_particulars(0, Particulars { place: "the pump" })
+  record.note_particulars(1, Particulars {
+    place: "the roof",
+    other_day: "at Christmas",
+    obstacle: Obstacle { place: "the pump", reason: "fog" },
+  })
+
+  expect record.upheld_grounds(0) == []
+}
+
 test "an overruled objection can be made again on the right ground" {
   var record = unquestioned(1)
   record.note_basis(0, :guessed)
