@@ -152,6 +152,7 @@ pub spec fn Record.ground_applies(self, entry: Entry, ground: Ground) -> Bool {
     :stale => entry.particulars is some(own) and own.other_day is not none
     :blind => entry.particulars is some(own) and any other in @entries {
       other.particulars is some(theirs)
+        and theirs.other_day == own.other_day
         and theirs.obstacle is some(obstacle)
         and obstacle.place == own.place
     }
@@ -188,6 +189,13 @@ pub fn Record.object(edit self, at: Size, ground: Ground) -> Bool {
 
   // No witness is silenced before they've been asked, or for honestly reasoning from the record.
   claim if old @entries[at].basis is none | some(:reasoned(_)) { not result }
+
+  // A witness to the day of the charge can't be silenced by what was seen on other days.
+  claim if result and old @entries[at].particulars is some(own) and own.other_day is none {
+    any other in old @entries {
+      other.particulars is some(theirs) and theirs.other_day is none and theirs.obstacle is not none
+    }
+  }
 
   if not @upholds(@entries[at], ground) { return false }
   @entries[at].struck_for = ground
