@@ -8,9 +8,10 @@
 - **May the advocate's time be limited?** The spec is silent. Without a limit, trying every ground
   on every statement always wins, so the court rises for tea. The limit ends the hearing, and never
   turns down an objection that has been made.
-- **Does an obstacle still count once the witness who mentioned it is struck, or spoke of another
-  day?** Here it does, since an objection goes by all that has been brought out. So a struck witness
-  could help to strike another. None of the three trials allows it, and a test keeps it so.
+- **Does an obstacle still count once the witness who mentioned it is struck?** Here it does, since
+  an objection goes by all that has been brought out. So a witness who was struck as blind could help
+  to strike another. None of the three trials allows it, and a test keeps it so. The alternative is
+  to count only obstacles that are in the record, and then the order of objections would matter.
 
 ## Rules that must always hold
 1. The goose is judged only on statements that are still in the record.
@@ -28,7 +29,8 @@
 - Someone who isn't in court is a source like any other, until all who repeat them are struck.
 - A witness who reasons from another's statement is a separate source, since they add an opinion of
   their own. A witness who repeats it isn't.
-- "Blind" needs both the witness's place and the obstacle to have come out, in either order.
+- "Blind" needs both the witness's place and the obstacle to have come out, in either order. The
+  obstacle has to be from the day that the witness speaks of.
 - An overruled objection may be made again. One to a statement that's already out isn't heard.
 - Testimony for the goose can be struck or toppled like any other.
 - Someone who is a source on both sides of a count is counted once on each.

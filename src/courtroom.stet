@@ -96,12 +96,12 @@ fn why_upheld(record: Record, at: Size, ground: Ground) -> Text {
       "{witness} saw that {day}. I am trying one day at a time."
     }
     :blind => {
-      place = entry.particulars?.place else panic("a blind witness has a place")
-      informant = record.entries[record.find_obstacle(place) else panic("the place had no view")]
+      given = entry.particulars else panic("a blind witness has a place")
+      informant = record.entries[record.find_obstacle(given) else panic("the place had no view")]
       obstacle = informant.particulars?.obstacle else panic("the informant named an obstacle")
       teller = informant.statement.witness.title
       admission = if teller == witness { "admits" } else { "{teller} has told us" }
-      "{witness} was looking from {place}, and {admission} that {obstacle.reason}."
+      "{witness} was looking from {given.place}, and {admission} that {obstacle.reason}."
     }
   }
 }
@@ -120,7 +120,7 @@ fn why_overruled(record: Record, at: Size, ground: Ground) -> Text {
     :saw => match (ground, entry.particulars) {
       (:hearsay | :guesswork, _) => "{witness} claims to have seen it."
       (:blind | :stale, none) => "I have not heard where {witness} was, or when."
-      (:blind, some(given)) => "I have heard nothing against the view from {given.place}."
+      (:blind, some(given)) => "I have heard nothing against the view from {given.place} that day."
       (:stale, some(_)) => "{witness} speaks of the very day in the charge."
     }
   }

@@ -103,6 +103,8 @@ test "striking the hearsay under her alibi takes the alibi with it" with scenari
 test "an obstacle in nobody's way blinds nobody" with scenarios {
   with_game(() => {
     text = transcript("next;next;a 12;p 12;a 13;p 13;o 12 b".split(';').list())
-    expect text.contains("Overruled. I have heard nothing against the view from the pulpit.")
+    expect text.contains(
+      "Overruled. I have heard nothing against the view from the pulpit that day."
+    )
   })
 }

@@ -19,7 +19,8 @@ pub type Basis =
   | guessed
   | reasoned(Size)
 
-// Something that kept anyone at `place` from seeing what happened.
+// Something that kept anyone at `place` from seeing what happened, on the day that its teller
+// speaks of.
 pub data Obstacle { place: Text, reason: Text }
 
 // What an eyewitness adds when pressed.
@@ -54,8 +55,10 @@ pub fn Basis.footing(self) -> Size? {
 
 pub fn Entry.footing(self) -> Size? { (try @basis).footing() }
 
-fn Entry.shows_no_view_from(self, place: Str) -> Bool {
-  @particulars is some(given) and given.obstacle is some(obstacle) and obstacle.place == place
+fn Entry.spoils_view_of(self, sighting: Particulars) -> Bool {
+  given = @particulars else return false
+  obstacle = given.obstacle else return false
+  obstacle.place == sighting.place and given.other_day == sighting.other_day
 }
 
 pub type Record { pub readonly entries: List<Entry> }
@@ -139,9 +142,10 @@ pub proof fn what_is_out_stays_out(record: Record, later: Record, at: Size) {
   if record.entries[at].footing() is some(earlier) { what_is_out_stays_out(record, later, earlier) }
 }
 
-// Returns the position of a statement whose witness has said that `place` had no view.
-pub fn Record.find_obstacle(self, place: Str) -> Size? {
-  @entries.find_where(entry => entry.shows_no_view_from(place))
+// Returns the position of a statement whose witness has said that there was no view from the place
+// of this sighting, on its day.
+pub fn Record.find_obstacle(self, sighting: Particulars) -> Size? {
+  @entries.find_where(entry => entry.spoils_view_of(sighting))
 }
 
 // The court's list of grounds, for the claim on `object`.
@@ -168,7 +172,7 @@ fn Record.upholds(self, entry: Entry, ground: Ground) -> Bool {
     :saw => {
       particulars = entry.particulars else return false
       match ground {
-        :blind => @find_obstacle(particulars.place) is not none
+        :blind => @find_obstacle(particulars) is not none
         :stale => particulars.other_day is not none
         :hearsay | :guesswork => false
       }

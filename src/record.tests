@@ -77,6 +77,22 @@ test "fog at Christmas doesn't blind a witness to the day of the charge" {
   expect record.upheld_grounds(0) == []
 }
 
+test "an obstacle blinds a sighting from its own day, and no other" {
+  days: List<Text?> = [none, "at Christmas", "at Easter"]
+  seen = each(0..days.size)
+  blocked = each(0..days.size)
+  var record = unquestioned(2)
+  for at in 0..2 { record.note_basis(at, :saw) }
+  record.note_particulars(0, Particulars { place: "the pump", other_day: days[seen] })
+  record.note_particulars(1, Particulars {
+    place: "the roof",
+    other_day: days[blocked],
+    obstacle: Obstacle { place: "the pump", reason: "fog" },
+  })
+
+  expect record.upheld_grounds(0).has(:blind) == (seen == blocked)
+}
+
 test "an overruled objection can be made again on the right ground" {
   var record = unquestioned(1)
   record.note_basis(0, :guessed)
