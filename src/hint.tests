@@ -22,3 +22,10 @@ test "she says so when her alibi has been thrown away" {
   for move in moves + hearing.trial.defense { _ = hearing.play(move) }
   expect consult(hearing).contains("start over")
 }
+
+test "she says so at once, and not only after the court would have risen" {
+  var hearing = Hearing(docket.trials[2])
+  moves: List<Move> = [:ask(0), :ask(13), :object(0, :hearsay)]
+  for move in moves { _ = hearing.play(move) }
+  expect consult(hearing).contains("start over")
+}
