@@ -36,6 +36,8 @@
 - Someone who is a source on both sides of a count is counted once on each.
 - Only a witness who has claimed to be an eyewitness can be pressed.
 - A question that's asked twice is read back, and takes no time. Hints take none either.
+- Hints follow one scripted defense. Once that can't clear her before tea, every hint says so, though
+  there may still be another way to win.
 - A move that's begun before tea is heard in full, and judgment follows at once.
 - `next` and `again` work at any time, whatever the verdict. Nothing is saved between runs.
 - `rest`, `again`, `next` and `quit` can't be undone, so they have to be all that the line says, apart

@@ -7,6 +7,17 @@ fn suggestion(hearing: Hearing) -> Move? {
   hearing.trial.defense.first_where(move => hearing.refusal(move) is none)
 }
 
+// True if doing as she suggests from here on clears her before tea.
+fn can_win_her_way(take hearing: Hearing) -> Bool {
+  while not hearing.clears_the_goose() {
+    if hearing.minutes_left == 0 { return false }
+    move = suggestion(hearing) else return false
+    _ = hearing.play(move)
+  }
+
+  true
+}
+
 pub fn consult(hearing: Hearing) -> Text {
   if hearing.clears_the_goose() {
     return "Marjorie is already standing by the door. You can rest your case."
@@ -15,6 +26,12 @@ pub fn consult(hearing: Hearing) -> Text {
   move = suggestion(hearing)
     else return "Marjorie puts her head under her wing. She was counting on a statement that has gone. Find another way, or type again to start over."
 
+  advice = gesture(hearing, move)
+  if can_win_her_way(hearing) { return advice }
+  "{advice} But her tail droops, for her plan can no longer save her. Find another way, or type again to start over."
+}
+
+fn gesture(hearing: Hearing, move: Move) -> Text {
   witness = hearing.record.entries[move.target()].statement.witness.title
   number = move.target() + 1
   match move {
