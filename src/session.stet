@@ -8,6 +8,7 @@ import ./hint
 import ./judgment
 import ./page { Page }
 import ./record { Ground }
+import ./trial { Move }
 
 pub type Phase = sitting | judged | left
 
@@ -36,6 +37,7 @@ fn open_trial(edit out: Page, position: Size) -> Session {
 }
 
 spec fn understood(line: Str) -> Command? {
+  if line.is_blank() { return none }
   command.parse(line) catch _ { return none }
 }
 
@@ -48,6 +50,12 @@ spec fn Session.is_free(self, order: Command) -> Bool {
     :next => @position == docket.trials.size - 1
     :again | :quit => false
   }
+}
+
+spec fn after_move(before: Hearing, move: Move) -> Hearing {
+  var after = before
+  if after.minutes_left > 0 { _ = after.play(move) }
+  after
 }
 
 pub fn Session.respond(edit self, edit out: Page, line: Str) {
@@ -65,6 +73,22 @@ pub fn Session.respond(edit self, edit out: Page, line: Str) {
       and (entry.struck_for is none
         or entry.struck_for == before?.struck_for
         or (entry.struck_for is some(ground) and order == :move(:object(at, ground))))
+  }
+
+  // The advocate's work is lost only by asking for another hearing.
+  claim if order is not some(:again | :next) {
+    @position == old @position and (old @hearing.record).leads_to(@hearing.record)
+  }
+
+  // A move is made once, and ends the hearing only by using up the time.
+  claim if order is some(:move(move)) and old @phase == :sitting {
+    @hearing == after_move(old @hearing, move)
+      and @phase == if @hearing.minutes_left > 0 { :sitting } else { :judged }
+  }
+
+  // Resting has the record judged as it stands.
+  claim if order == :rest and old @phase == :sitting {
+    @hearing == old @hearing and @phase == :judged
   }
 
   if line.is_blank() { return }
