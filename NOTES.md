@@ -5,9 +5,16 @@
   don't. The magistrate knows only what has been brought out in court, so a witness who hasn't been
   asked is taken to speak from their own knowledge. Toppling works the same way. Otherwise the
   judgment would rest on facts that aren't in the record, and questioning would matter much less.
-- **May the advocate's time be limited?** The spec is silent. Without a limit, trying every ground
-  on every statement always wins, so the court rises for tea. The limit ends the hearing, and never
-  turns down an objection that has been made.
+  It cuts both ways. On Lady Day, Mrs Pell can be struck and the goose convicted on two unasked
+  witnesses who repeat her. At Michaelmas, Posy's alibi outlives the hearsay under it if she isn't
+  asked, and can win the trial. The alternative is for the judgment to go by the script.
+- **Is a witness who only reasons from another's statement a second source?** Here they are, since
+  they add an opinion of their own, and the spec merges only those who repeat. So at Michaelmas,
+  `ask 1` to `ask 4` and `rest` proves count 1 on Jem Dray's story and the Colonel's deduction from
+  it. The alternative is to merge them too, and then that count would be won without an objection.
+- **May the advocate's time be limited?** The spec is silent. Without a limit, it would cost nothing
+  to try every ground on every accuser, so the court rises for tea. The limit ends the hearing, and
+  never turns down an objection that has been made.
 - **Does an obstacle still count once the witness who mentioned it is struck?** Here it does, since
   an objection goes by all that has been brought out. So a witness who was struck as blind could help
   to strike another. None of the three trials allows it, and a test keeps it so. The alternative is
@@ -27,8 +34,6 @@
 ## Other rules
 - Hearsay applies to anything that the witness was told, whether or not the teller is in court.
 - Someone who isn't in court is a source like any other, until all who repeat them are struck.
-- A witness who reasons from another's statement is a separate source, since they add an opinion of
-  their own. A witness who repeats it isn't.
 - "Blind" needs both the witness's place and the obstacle to have come out, in either order. The
   obstacle has to be from the day that the witness speaks of.
 - An overruled objection may be made again. One to a statement that's already out isn't heard.

@@ -33,17 +33,21 @@ so repeaters count as one source, and statements topple, only once you have aske
 ## What's proved
 These hold for any trial, in any order of play:
 - A count's sources are exactly the people to whom its surviving statements trace back, each counted
-  once. It takes a lead of two to prove a count, so one person's account never convicts her.
+  once. It takes a lead of two to prove a count, so one source never convicts her. A witness who
+  reasons from another's statement is a source of their own, and so is one who hasn't been asked.
 - Statements that are out carry no weight. Whoever made them and whatever they said, each count is
-  decided the same way.
+  decided the same way. An obstacle that a struck witness mentioned can still be a ground, though.
 - An objection to a statement in the record is upheld exactly when its ground applies to what has
-  been brought out. An overruled one leaves the record as it was.
+  been brought out. An overruled one leaves the record as it was. A witness to the day of the charge
+  is never struck for an obstacle that was seen on another day.
 - A statement is out exactly when it was struck, or is known to be built on one that's out. It never
   comes back during that hearing.
 - Asking enters how the script says that witness knows, and pressing an eyewitness enters their own
   place, day and obstacle. No move changes the script.
 - The record gains an answer only by the line that asks for it, and only an upheld objection strikes
-  anything.
+  anything. Only `again` and `next` take an answer or a ruling away.
+- While the court sits, each move goes to the hearing once, and ends it only by using up the time.
+  `rest` ends it with the record as it stands.
 - A move that's heard takes the minutes in the table above, or all that are left, and the court never
   sits past teatime. A line that isn't understood, a move that's refused and a command that only
   reads change nothing, not even the clock.
@@ -54,7 +58,7 @@ These hold for any trial, in any order of play:
 ## What's only tested
 The proofs begin once a line has been read as a command, take a script's facts as given, and stop
 before the sentences are put on the page. So these are only tested:
-- Reading commands, and that each typed move is handed to the hearing, once.
+- Reading commands, and that no stray phrase is taken for one that ends or abandons a hearing.
 - Putting the judgment and the clerk's record together: that each survivor is quoted once, under its
   own count and side, that nothing else is quoted, and that each count gets its own conclusion and
   penalty. These, and what's announced after each move, are compared with a plain model on generated
@@ -64,7 +68,8 @@ before the sentences are put on the page. So these are only tested:
 - That each script's facts agree with its prose: whom a witness names, and their place and day.
 - The three trials: each is lost by doing nothing, and can be won in time, even after asking every
   question. Once everything has been asked, each ruling and each count's sources match an answer key.
-- The rest of the wording, the hints and the width of lines.
+- That a hint carries a warning exactly when following the hints would lose.
+- The rest of the wording and of the hints, and the width of lines.
 
 ## What's checked as it runs
 - Testimony has to bear on a count of the charge, be built only on an earlier statement, and have a
