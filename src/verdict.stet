@@ -133,9 +133,11 @@ pub proof fn what_is_out_has_no_weight(record: Record, other: Record, count: Siz
   require have_the_same_survivors(record, other)
   claim weigh(record, count).is_proved() == weigh(other, count).is_proved()
 
-  // On each side, neither record has more sources than the other.
+  // Neither record has more accusers than the other.
   no_source_is_lost(record, other, count, :accusing)
   no_source_is_lost(other, record, count, :accusing)
+
+  // Nor has either more defenders.
   no_source_is_lost(record, other, count, :defending)
-  no_source_is_lost(other, record, count, :defending)
+  no_source_is_lost(other, record, count, :defending)  // The same, the other way round.
 }
