@@ -29,7 +29,7 @@ fn label(at: Size) -> Text { "{at + 1}. ".pad_start(5) }
 fn summary(record: Record, at: Size) -> Text {
   entry = record.entries[at]
   Statement { witness, side, words, .. } = entry.statement
-  if entry.struck_for is some(ground) { return "[STRUCK as {ground.name}] {witness.title}" }
+  if entry.strike is some(strike) { return "[STRUCK as {strike.ground.name}] {witness.title}" }
   if not record.stands(at) {
     return "[FALLEN] {witness.title}, who {source_note(record, entry)}"
   }

@@ -61,7 +61,7 @@ fn expected_line(hearing: Hearing, at: Size) -> Text {
   entry = hearing.record.entries[at]
   witness = entry.statement.witness
   note = source_note(hearing.record, entry)
-  if entry.struck_for is some(ground) { return "[STRUCK as {ground.name}] {witness.title}" }
+  if entry.strike is some(strike) { return "[STRUCK as {strike.ground.name}] {witness.title}" }
   if invented.surviving_origins(hearing)[at] is none {
     return "[FALLEN] {witness.title}, who {note}"
   }

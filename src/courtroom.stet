@@ -78,7 +78,7 @@ fn write_ruling(edit out: Page, record: Record, at: Size, ground: Ground, is_uph
   speak(edit out, "You", "Objection! Statement {at + 1} is {complaint(ground)}.")
   if is_upheld {
     speak(edit out, "Dame Honoria", "Upheld. {why_upheld(record, at, ground)} Strike it out.")
-    strikes = record.entries.count(entry => entry.struck_for is not none)
+    strikes = record.entries.count(entry => entry.strike is not none)
     out.paragraph(reactions_to_a_strike[(strikes - 1) % reactions_to_a_strike.size])
   } else {
     speak(edit out, "Dame Honoria", "Overruled. {why_overruled(record, at, ground)}")
@@ -130,7 +130,7 @@ fn why_overruled(record: Record, at: Size, ground: Ground) -> Text {
 fn write_consequences(edit out: Page, before: Record, hearing: Hearing) {
   after = hearing.record
   for at, entry in after.entries {
-    if before.stands(at) and not after.stands(at) and entry.struck_for is none {
+    if before.stands(at) and not after.stands(at) and entry.strike is none {
       earlier = entry.footing() else panic("only a statement with a footing topples")
       out.paragraph(
         "Down goes statement {at + 1}, which {entry.statement.witness.title} built on statement {earlier + 1}."

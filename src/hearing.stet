@@ -1,5 +1,5 @@
 // A trial in progress. Questions move facts from the script into the record, and the clock runs.
-import ./record { Record }
+import ./record { Record, Strike }
 import ./trial { Move, Trial }
 import ./verdict
 
@@ -32,7 +32,7 @@ pub type Hearing {
 pub fn Hearing.new(take trial: Trial) -> Hearing {
   claim result.trial == trial and result.minutes_left == trial.minutes
   claim every entry in result.record.entries {
-    entry.basis is none and entry.particulars is none and entry.struck_for is none
+    entry.basis is none and entry.particulars is none and entry.strike is none
   }
 
   record = Record(trial.testimony.map(testimony => testimony.statement))
@@ -86,7 +86,7 @@ pub fn Hearing.play(edit self, move: Move) -> Outcome {
   claim every at, before in old @record.entries {
     (@record.entries[at].basis == before.basis or move == :ask(at))
       and (@record.entries[at].particulars == before.particulars or move == :press(at))
-      and (@record.entries[at].struck_for == before.struck_for
+      and (@record.entries[at].strike == before.strike
         or (result == :upheld and move is :object(target, _) and target == at))
   }
 
@@ -104,7 +104,9 @@ pub fn Hearing.play(edit self, move: Move) -> Outcome {
   // Every objection to a statement in the record gets its ruling, however little time is left.
   claim if move is :object(at, ground) and (old @record).survives(at) {
     if (old @record).ground_applies(old @record.entries[at], ground) {
-      result == :upheld and @record.entries[at].struck_for == ground and not @record.survives(at)
+      result == :upheld
+        and @record.entries[at].strike == Strike { ground, objector: :advocate }
+        and not @record.survives(at)
     } else {
       result == :overruled and @record == old @record
     }
@@ -122,7 +124,11 @@ pub fn Hearing.play(edit self, move: Move) -> Outcome {
       follow_up = @trial.testimony[at].when_pressed else panic("every sighting has a follow-up")
       @record.note_particulars(at, follow_up.particulars)
     }
-    :object(at, ground) => return if @record.object(at, ground) { :upheld } else { :overruled }
+    :object(at, ground) => return if @record.object(at, ground, :advocate) {
+      :upheld
+    } else {
+      :overruled
+    }
   }
 
   :answered

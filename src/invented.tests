@@ -106,7 +106,7 @@ pub fn surviving_origins(hearing: Hearing) -> List<Villager?> {
   var origins = List<Villager?>()
   for entry in hearing.record.entries {
     origin: Villager? = match entry.basis {
-      _ if entry.struck_for is not none => none
+      _ if entry.strike is not none => none
       some(:repeated(earlier)) => origins[earlier]
       some(:reasoned(earlier)) if origins[earlier] is none => none
       some(:rumor(teller)) => teller

@@ -1,6 +1,6 @@
 // The magistrate's written judgment. It's given the record and the charge, and never the script.
 import ./page { Page }
-import ./record { Record, Side }
+import ./record { Counsel, Record, Side }
 import ./trial { Count }
 import ./verdict { Finding }
 import ./village { Villager }
@@ -21,27 +21,40 @@ pub fn write(edit out: Page, record: Record, counts: [Count]) {
   out.paragraph("Signed, Honoria Quill, Justice of the Peace")
 }
 
-// What has left the record is named only by its number.
-fn exclusions(record: Record) -> Text {
-  var struck = List<Size>(), toppled = List<Size>()
-  for at, entry in record.entries {
-    if entry.struck_for is not none {
-      struck.push(at)
-    } else if not record.stands(at) {
-      toppled.push(at)
-    }
-  }
+table whose(objector: Counsel) -> Str {
+  :advocate => "the advocate's"
+  :beadle   => "the Beadle's"
+}
 
-  if struck.is_empty() {
+// What has left the record is named by its number, and never quoted.
+fn exclusions(record: Record) -> Text {
+  sentences = Counsel.all.filter_map(objector => strikes_by(record, objector))
+  if sentences.is_empty() {
     return "Nothing was struck out, so I am obliged to consider all of it."
   }
 
-  var text = "I have struck out {page.statements(struck)}."
+  var text = sentences.join(" "), toppled = List<Size>()
+  for at, entry in record.entries {
+    if entry.strike is none and not record.stands(at) { toppled.push(at) }
+  }
+
   if not toppled.is_empty() {
     text += " Being left with nothing to stand on, {page.statements(toppled)} fell too."
   }
 
   text + " I have put all that out of my mind, with some relief, and decide on what remains."
+}
+
+fn strikes_by(record: Record, objector: Counsel) -> Text? {
+  var labels = List<Text>()
+  for at, entry in record.entries {
+    if entry.strike is some(strike) and strike.objector == objector {
+      labels.push("{at + 1} ({strike.ground.name})")
+    }
+  }
+
+  if labels.is_empty() { return none }
+  "On {whose(objector)} objection, I have struck out {page.numbered(labels)}."
 }
 
 fn write_side(edit out: Page, record: Record, count: Size, side: Side, sources: [Villager]) {

@@ -21,10 +21,28 @@ test "a conviction shows repeaters as one source, and passes sentence" {
 
 test "an acquittal says what was struck and what fell" {
   text = judgment_of(lady_day_after(docket.trials[0].defense))
-  expect text.contains("I have struck out statements 2, 5 and 6.")
+  expect text.contains(
+    "On the advocate's objection, I have struck out statements 2 (blind), 5 (guesswork) and 6 (hearsay)."
+  )
   expect text.contains("statements 3 and 4 fell too.")
   expect text.contains("on one person's word. The count is DISMISSED.")
   expect text.contains("NOT GUILTY") and not text.contains("bell")
+}
+
+test "each strike is put down to whoever objected" {
+  var record =
+    Record(Villager.all[..3].map(witness => Statement { witness, count: 0, words: "She ran." }))
+  record.note_basis(0, :guessed)
+  record.note_basis(1, :rumor(:carrier))
+  record.note_basis(2, :reasoned(0))
+
+  expect record.object(0, :guesswork, :beadle)
+  his = "On the Beadle's objection, I have struck out statement 1 (guesswork)."
+  expect exclusions(record).starts_with("{his} Being left with nothing to stand on, statement 3")
+
+  expect record.object(1, :hearsay, :advocate)
+  mine = "On the advocate's objection, I have struck out statement 2 (hearsay)."
+  expect exclusions(record).starts_with("{mine} {his} Being left")
 }
 
 fn concluded(against: Size, in_favor: Size) -> Text {
@@ -126,17 +144,20 @@ test "in any trial, each survivor is cited once, under its own count, side and s
 
 test "in any trial, the judgment lists exactly what was struck and what fell" (sketches: Sketches) {
   hearing = invented.played(sketches)
-  var struck = List<Size>(), fallen = List<Size>()
+  var struck = List<Text>(), fallen = List<Size>()
   for at, origin in invented.surviving_origins(hearing) {
     if origin is not none { continue }
-    if hearing.record.entries[at].struck_for is none { fallen.push(at) } else { struck.push(at) }
+    match hearing.record.entries[at].strike {
+      none => fallen.push(at)
+      some(strike) => struck.push("{at + 1} ({strike.ground.name})")
+    }
   }
 
   text = judgment_of(hearing)
   expect text.contains("Nothing was struck out") == struck.is_empty()
   expect text.contains("fell too") == not fallen.is_empty()
   if not struck.is_empty() {
-    expect text.contains("I have struck out {page.statements(struck)}.")
+    expect text.contains("On the advocate's objection, I have struck out {page.numbered(struck)}.")
   }
 
   if not fallen.is_empty() {

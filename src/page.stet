@@ -40,9 +40,12 @@ pub fn listed(phrases: [Text]) -> Text {
 }
 
 // Names the statements at these positions by the numbers that the player sees.
-pub fn statements(positions: [Size]) -> Text {
-  noun = if positions.size == 1 { "statement" } else { "statements" }
-  "{noun} {listed(positions.map(at => "{at + 1}"))}"
+pub fn statements(positions: [Size]) -> Text { numbered(positions.map(at => "{at + 1}")) }
+
+// The same, where each label begins with a statement's number.
+pub fn numbered(labels: [Text]) -> Text {
+  noun = if labels.size == 1 { "statement" } else { "statements" }
+  "{noun} {listed(labels)}"
 }
 
 pub fn sources(count: Size) -> Text {

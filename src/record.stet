@@ -37,12 +37,18 @@ pub table Ground | meaning: Str {
   stale          | "the eyewitness saw it on some other day"
 }
 
+// Who may question a witness, or object.
+pub type Counsel = advocate | beadle
+
+// An objection that was upheld.
+pub data Strike { ground: Ground, objector: Counsel }
+
 // A statement, and what has come out about it so far.
 pub data Entry {
   statement: Statement,
   basis: Basis? = none,
   particulars: Particulars? = none,
-  struck_for: Ground? = none,
+  strike: Strike? = none,
 }
 
 // The position of the statement that this way of knowing is built on.
@@ -103,7 +109,7 @@ spec fn Record.changes_only(self, before: Record, at: Int) -> Bool {
 pub spec fn Record.survives(self, at: Int) -> Bool {
   decreases at
 
-  if not 0 <= at < @entries.size or @entries[at].struck_for is not none { return false }
+  if not 0 <= at < @entries.size or @entries[at].strike is not none { return false }
   match @entries[at].basis {
     some(:repeated(earlier) | :reasoned(earlier)) => earlier < at and @survives(earlier)
     else => true
@@ -119,7 +125,7 @@ pub fn Record.stands(self, at: Size) -> Bool {
   decreases at
 
   entry = @entries[at]
-  if entry.struck_for is not none { return false }
+  if entry.strike is not none { return false }
   earlier = entry.footing() else return true
   @stands(earlier)
 }
@@ -127,7 +133,7 @@ pub fn Record.stands(self, at: Size) -> Bool {
 // True if `later` has every ruling and answer that this record has.
 pub spec fn Record.leads_to(self, later: Record) -> Bool {
   later.entries.size == @entries.size and every at, entry in @entries {
-    (entry.struck_for is none or later.entries[at].struck_for == entry.struck_for)
+    (entry.strike is none or later.entries[at].strike == entry.strike)
       and (entry.basis is none or later.entries[at].basis == entry.basis)
       and (entry.particulars is none or later.entries[at].particulars == entry.particulars)
   }
@@ -181,12 +187,12 @@ fn Record.upholds(self, entry: Entry, ground: Ground) -> Bool {
 }
 
 // Rules on an objection, and returns true if it's upheld. Only this can strike a statement.
-pub fn Record.object(edit self, at: Size, ground: Ground) -> Bool {
+pub fn Record.object(edit self, at: Size, ground: Ground, objector: Counsel) -> Bool {
   require at < @entries.size and @stands(at)
   claim result == (old self).ground_applies(old @entries[at], ground)
   claim @changes_only(old self, at) and (old self).leads_to(self)
   claim if result {
-    @entries[at] == Entry { ..old @entries[at], struck_for: ground }
+    @entries[at] == Entry { ..old @entries[at], strike: Strike { ground, objector } }
   }
 
   claim if not result { self == old self }
@@ -202,6 +208,6 @@ pub fn Record.object(edit self, at: Size, ground: Ground) -> Bool {
   }
 
   if not @upholds(@entries[at], ground) { return false }
-  @entries[at].struck_for = ground
+  @entries[at].strike = Strike { ground, objector }
   true
 }

@@ -6,7 +6,7 @@ fn unquestioned(size: Size) -> Record {
 fn Record.upheld_grounds(self, at: Size) -> List<Ground> {
   Ground.all.filter(ground => {
     var attempt = copy self
-    attempt.object(at, ground)
+    attempt.object(at, ground, :advocate)
   })
 }
 
@@ -94,12 +94,13 @@ test "an obstacle blinds a sighting from its own day, and no other" {
 }
 
 test "an overruled objection can be made again on the right ground" {
+  objector = each(Counsel.all)
   var record = unquestioned(1)
   record.note_basis(0, :guessed)
-  expect not record.object(0, :hearsay)
-  expect record.entries[0].struck_for is none
-  expect record.object(0, :guesswork)
-  expect record.entries[0].struck_for == :guesswork
+  expect not record.object(0, :hearsay, objector)
+  expect record.entries[0].strike is none
+  expect record.object(0, :guesswork, objector)
+  expect record.entries[0].strike == Strike { ground: :guesswork, objector }
 }
 
 fn Record.standing(self) -> List<Bool> { List.filled_by(@entries.size, at => @stands(at)) }
@@ -112,7 +113,7 @@ test "a strike topples the whole chain that's built on it, and nothing else" {
   record.note_basis(3, :repeated(2))
   record.note_basis(4, :repeated(0))
 
-  expect record.object(1, :hearsay)
+  expect record.object(1, :hearsay, :advocate)
   expect record.standing() == [true, false, false, false, true]
 }
 
@@ -120,7 +121,7 @@ test "a statement falls as soon as it's shown to be built on one that was struck
   var record = unquestioned(3)
   record.note_basis(0, :guessed)
   record.note_basis(2, :repeated(1))
-  expect record.object(0, :guesswork)
+  expect record.object(0, :guesswork, :advocate)
   expect record.standing() == [false, true, true]
 
   record.note_basis(1, :reasoned(0))

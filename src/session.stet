@@ -70,9 +70,9 @@ pub fn Session.respond(edit self, edit out: Page, line: Str) {
       and (entry.particulars is none
         or entry.particulars == before?.particulars
         or order == :move(:press(at)))
-      and (entry.struck_for is none
-        or entry.struck_for == before?.struck_for
-        or (entry.struck_for is some(ground) and order == :move(:object(at, ground))))
+      and (entry.strike is none
+        or entry.strike == before?.strike
+        or (entry.strike is some(strike) and order == :move(:object(at, strike.ground))))
   }
 
   // The advocate's work is lost only by asking for another hearing.

@@ -23,9 +23,9 @@ test "a rumor is one source until the last of its tellers is struck" {
   for at in 0..2 { record.note_basis(at, :rumor(:carrier)) }
   expect weigh(record, 0).accusers == [:carrier]
 
-  expect record.object(0, :hearsay)
+  expect record.object(0, :hearsay, :advocate)
   expect weigh(record, 0).accusers == [:carrier]
-  expect record.object(1, :hearsay)
+  expect record.object(1, :hearsay, :advocate)
   expect weigh(record, 0).accusers == []
 }
 
@@ -39,7 +39,7 @@ test "reasoning is a source of its own, until its footing is struck" {
   record.note_basis(1, :reasoned(0))
   expect weigh(record, 0).is_proved()
 
-  expect record.object(0, :guesswork)
+  expect record.object(0, :guesswork, :advocate)
   expect weigh(record, 0).accusers == []
 }
 
