@@ -9,11 +9,15 @@ pub fn write_record(edit out: Page, hearing: Hearing) {
     out.paragraph("COUNT {position + 1}: that {count.allegation}.")
     out.gap()
     for at, entry in hearing.record.entries {
-      if entry.statement.count == position { out.item(label(at), summary(hearing.record, at)) }
+      if entry.statement.count == position { write_entry(edit out, hearing.record, at) }
     }
 
     out.paragraph(tally(position, verdict.weigh(hearing.record, position)))
   }
+}
+
+pub fn write_entry(edit out: Page, record: Record, at: Size) {
+  out.item(label(at), summary(record, at))
 }
 
 pub fn tally(count: Size, finding: Finding) -> Text {
@@ -50,7 +54,11 @@ pub fn source_note(record: Record, entry: Entry) -> Text {
     }
     :repeated(earlier) =>
       "had it from {record.entries[earlier].statement.witness.title}, statement {earlier + 1}"
-    :rumor(teller) => "had it from {teller.title}, who is not in court"
+    :rumor(teller) => if record.entries.any(other => other.statement.witness == teller) {
+      "had it from {teller.title}, who has been called"
+    } else {
+      "had it from {teller.title}, who is not in court"
+    }
     :guessed => "assumed it"
     :reasoned(earlier) => "reasoned it from statement {earlier + 1}"
   }
@@ -70,7 +78,7 @@ pub fn write_notes(edit out: Page, hearing: Hearing) {
 pub fn write_answers(edit out: Page, hearing: Hearing, at: Size) {
   require hearing.record.entries[at].basis is not none
 
-  testimony = hearing.trial.testimony[at]
+  testimony = hearing.testimony[at]
   out.gap()
   out.item(label(at), "{testimony.statement.witness.title}: \"{testimony.answer}\"")
   if hearing.record.entries[at].particulars is not none and testimony.when_pressed is some(more) {

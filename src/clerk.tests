@@ -1,4 +1,4 @@
-import ./helpers { lady_day_after, unwrapped }
+import ./helpers { lady_day_after, midsummer_after, unwrapped }
 import ./invented { Sketches }
 import ./trial { Move }
 import ./trials/michaelmas
@@ -55,6 +55,13 @@ test "the clerk's note gives each way of knowing, and names the right teller" {
     "claims to have seen it from the mill roof",
     "claims to have seen it, and can be pressed",
   ]
+}
+
+test "a teller is said to be out of court only until they're called" {
+  waiting = midsummer_after([:ask(10)]).record
+  expect source_note(waiting, waiting.entries[10]) == "had it from Wilf Tuck, who is not in court"
+  called = midsummer_after([:ask(10), :call(:brother)]).record
+  expect source_note(called, called.entries[10]) == "had it from Wilf Tuck, who has been called"
 }
 
 fn expected_line(hearing: Hearing, at: Size) -> Text {

@@ -1,6 +1,7 @@
 // Reads what the player types.
 import ./record { Ground }
 import ./trial { Move }
+import ./village { Villager }
 
 pub type Command = move(Move) | record | notes | hint | help | rest | again | next | quit
 
@@ -8,6 +9,7 @@ pub table Mistake | advice: Str {
   unknown         | "The magistrate does not follow you. Type help for what you can say."
   no_number       | "Which statement? Give one number, as in: ask 2"
   no_ground       | "On which ground: hearsay, guesswork, blind or stale? As in: object 2 hearsay"
+  no_name         | "Call whom? Give the one-word name of somebody who is waiting outside."
 }
 
 // These are skipped, so that "I object to statement 3 as hearsay!" is understood.
@@ -25,6 +27,8 @@ pub fn parse(line: Str) -> Command {
     ["press" | "p", number] => :move(:press(position(number)))
     ["object" | "objection" | "o", number, ground] =>
       :move(:object(position(number), named_ground(ground)))
+    ["call", name] => :move(:call(named_villager(name)))
+    ["call", ..] => fail Mistake.no_name
     ["object" | "objection" | "o", ..] => fail Mistake.no_ground
     ["ask" | "a" | "press" | "p", ..] => fail Mistake.no_number
     ["record" | "r"] => :record
@@ -56,4 +60,9 @@ fn position(word: Str) -> Size {
 // Any beginning of a ground's name will do, since each has its own first letter.
 fn named_ground(word: Str) -> Ground {
   Ground.all.first_where(ground => ground.name.starts_with(word)) else fail Mistake.no_ground
+}
+
+fn named_villager(word: Str) -> Villager {
+  Villager.all.first_where(person => person.short_name.equals_no_case_ascii(word))
+    else fail Mistake.no_name
 }

@@ -53,3 +53,14 @@ test "a line can end the hearing or throw it away only if it says nothing else" 
     }
   }
 }
+
+test "everyone can be called by their own short name, in capitals or not" {
+  person = each(Villager.all)
+  name = person.short_name
+  expect parse("call {each(copy name, name.lower_ascii(), name.upper_ascii())}")
+    == :move(:call(person))
+}
+
+test "a call needs exactly one name" {
+  expect parse("call {each("", "nobody", "12", "wil", "wilf posy")}") fails :no_name
+}

@@ -23,26 +23,21 @@ table complaint(ground: Ground) -> Str {
 
 pub fn play(edit out: Page, edit hearing: Hearing, move: Move) {
   before = copy hearing.record
-  at = move.target()
   outcome = hearing.play(move)
   if outcome is :refused(reason) {
-    write_refusal(edit out, hearing, at, reason)
+    write_refusal(edit out, hearing, move, reason)
     return
   }
 
   match move {
-    :ask(_) => write_answer(
-      edit out,
-      hearing,
-      at,
-      "How do you know that",
-      hearing.trial.testimony[at].answer,
-    )
-    :press(_) => {
-      follow_up = hearing.trial.testimony[at].when_pressed else panic("only a sighting is pressed")
+    :call(_) => write_entrance(edit out, hearing.record)
+    :ask(at) =>
+      write_answer(edit out, hearing, at, "How do you know that", hearing.testimony[at].answer)
+    :press(at) => {
+      follow_up = hearing.testimony[at].when_pressed else panic("only a sighting is pressed")
       write_answer(edit out, hearing, at, "Where were you exactly, and when", follow_up.answer)
     }
-    :object(_, ground) => write_ruling(edit out, hearing.record, at, ground, outcome == :upheld)
+    :object(at, ground) => write_ruling(edit out, hearing.record, at, ground, outcome == :upheld)
   }
 
   write_consequences(edit out, before, hearing)
@@ -53,17 +48,35 @@ fn speak(edit out: Page, speaker: Str, words: Str) {
   out.item("  ", "{speaker}: \"{words}\"")
 }
 
-fn write_refusal(edit out: Page, hearing: Hearing, at: Size, reason: Refusal) {
+fn subject(move: Move) -> Size {
+  move.target() else panic("this refusal is about a statement")
+}
+
+fn write_refusal(edit out: Page, hearing: Hearing, move: Move, reason: Refusal) {
   out.paragraph(match reason {
     :no_such_statement => "The statements are numbered from 1 to {hearing.record.entries.size}."
     :already_answered => "That has been answered. The clerk reads it back."
-    :not_asked_yet => "First find out how the witness knows: ask {at + 1}"
+    :not_asked_yet => "First find out how the witness knows: ask {subject(move) + 1}"
     :not_an_eyewitness =>
       "Only an eyewitness can be pressed, and this one admits to seeing nothing."
-    :already_out => "Statement {at + 1} is already out of the record."
+    :already_out => "Statement {subject(move) + 1} is already out of the record."
+    :not_waiting => "Nobody of that name is waiting outside."
+    :already_called => "That witness has already been called, and once was felt to be enough."
   })
 
-  if reason == :already_answered { clerk.write_answers(edit out, hearing, at) }
+  if reason == :already_answered { clerk.write_answers(edit out, hearing, subject(move)) }
+}
+
+// The witness who has just been called has the last statement in the record.
+fn write_entrance(edit out: Page, record: Record) {
+  at = record.entries.size - 1
+  statement = record.entries[at].statement
+  speak(edit out, "You", "Call {statement.witness.title}!")
+  out.paragraph(
+    "{statement.witness.title} is fetched in and sworn. The clerk enters statement {at + 1}, on count {statement.count + 1}."
+  )
+  out.gap()
+  clerk.write_entry(edit out, record, at)
 }
 
 fn write_answer(edit out: Page, hearing: Hearing, at: Size, question: Str, answer: Str) {
@@ -129,7 +142,7 @@ fn why_overruled(record: Record, at: Size, ground: Ground) -> Text {
 // Says what has toppled since `before`, and gives each tally that has moved.
 fn write_consequences(edit out: Page, before: Record, hearing: Hearing) {
   after = hearing.record
-  for at, entry in after.entries {
+  for at, entry in after.entries[..before.entries.size] {
     if before.stands(at) and not after.stands(at) and entry.strike is none {
       earlier = entry.footing() else panic("only a statement with a footing topples")
       out.paragraph(

@@ -1,4 +1,4 @@
-import ./helpers { lady_day_after, unwrapped }
+import ./helpers { lady_day_after, midsummer_after, unwrapped }
 import ./invented { Knowledge, Sketches }
 import ./record { Side }
 import ./trials/michaelmas
@@ -65,6 +65,18 @@ test "a refusal says why" {
     == "Statement 5 is already out of the record."
 }
 
+test "a call enters the statement and moves the tally, without saying how the witness knows" {
+  var out = Page(), again = Page(), hearing = midsummer_after([])
+  play(edit out, edit hearing, :call(:brother))
+  expect unwrapped(out).contains(
+    `12. Wilf Tuck, aged nine, FOR THE GOOSE: "It wasn't the goose. Geese don't wag." Count 2: 5 sources against her, 2 for her.`
+  )
+
+  play(edit again, edit hearing, :call(:brother))
+  expect unwrapped(again).starts_with("That witness has already been called")
+  expect told([], :call(:brother)) == "Nobody of that name is waiting outside."
+}
+
 test "a ruling gives the reason that fits the witness" {
   expect told([:ask(2)], :object(2, :hearsay)).starts_with(
     "You: \"Objection! Statement 3 is hearsay.\" Dame Honoria: \"Upheld. Mr Tuck is only passing it on"
@@ -99,7 +111,7 @@ test "in any trial, what's told of a move is what it did to the record" (
   is_last_first: Bool,
 ) {
   var hearing = Hearing(invented.script(sketches)), moves = invented.moves(sketches)
-  if is_last_first { moves.sort_by(move => -move.target()) }
+  if is_last_first { moves.sort_by(move => -subject(move)) }
 
   for move in moves {
     before = copy hearing
@@ -109,9 +121,9 @@ test "in any trial, what's told of a move is what it did to the record" (
 
     stood = invented.surviving_origins(before).map(origin => origin is not none)
     stands = invented.surviving_origins(hearing).map(origin => origin is not none)
-    is_ruled_on = move is :object(_, _) and stood[move.target()]
-    expect text.contains("Upheld.") == (is_ruled_on and not stands[move.target()])
-    expect text.contains("Overruled.") == (is_ruled_on and stands[move.target()])
+    is_ruled_on = move is :object(target, _) and stood[target]
+    expect text.contains("Upheld.") == (is_ruled_on and not stands[subject(move)])
+    expect text.contains("Overruled.") == (is_ruled_on and stands[subject(move)])
     for at in 0..sketches.size {
       has_toppled = stood[at] and not stands[at] and not (is_ruled_on and at == move.target())
       expect text.contains("Down goes statement {at + 1},") == has_toppled

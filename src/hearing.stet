@@ -1,9 +1,12 @@
-// A trial in progress. Questions move facts from the script into the record, and the clock runs.
-import ./record { Record, Strike }
-import ./trial { Move, Trial }
+// A trial in progress. Calls and questions move facts from the script into the record, and the
+// clock runs.
+import ./record { Entry, Record, Strike }
+import ./trial { Move, Testimony, Trial }
 import ./verdict
+import ./village { Villager }
 
 pub const question_minutes = 1
+pub const call_minutes = 3
 pub const objection_minutes = 5
 
 pub type Outcome = answered | upheld | overruled | refused(Refusal)
@@ -15,68 +18,117 @@ pub type Refusal =
   | not_asked_yet
   | not_an_eyewitness
   | already_out
+  | not_waiting
+  | already_called
 
 pub type Hearing {
   pub readonly trial: Trial,
+  pub readonly testimony: List<Testimony>,  // The script for each statement in the record.
   pub readonly record: Record,
   pub readonly minutes_left: Size,
 }
+  // The opening statements come first, and then those of witnesses who were waiting.
+  claim @testimony.size >= @trial.testimony.size and every at, given in @testimony {
+    if at < @trial.testimony.size {
+      given == @trial.testimony[at]
+    } else {
+      @trial.waiting.has(given)
+    }
+  }
   // The record has nothing in it that the witnesses wouldn't say.
-  claim @record.entries.size == @trial.testimony.size and every at, entry in @record.entries {
-    entry.statement == @trial.testimony[at].statement
-      and (entry.basis is none or entry.basis == @trial.testimony[at].basis)
+  claim @record.entries.size == @testimony.size and every at, entry in @record.entries {
+    entry.statement == @testimony[at].statement
+      and (entry.basis is none or entry.basis == @testimony[at].basis)
       and (entry.particulars is none
-        or entry.particulars == @trial.testimony[at].when_pressed?.particulars)
+        or entry.particulars == @testimony[at].when_pressed?.particulars)
   }
 
 pub fn Hearing.new(take trial: Trial) -> Hearing {
   claim result.trial == trial and result.minutes_left == trial.minutes
+  claim result.testimony == trial.testimony
   claim every entry in result.record.entries {
     entry.basis is none and entry.particulars is none and entry.strike is none
   }
 
   record = Record(trial.testimony.map(testimony => testimony.statement))
-  Hearing { minutes_left: trial.minutes, trial, record }
+  Hearing { minutes_left: trial.minutes, testimony: trial.testimony, trial, record }
+}
+
+// Returns the position of this witness's statement, if they have been called.
+pub fn Hearing.find_called(self, witness: Villager) -> Size? {
+  for at in @trial.testimony.size..@record.entries.size {
+    if @record.entries[at].statement.witness == witness { return at }
+  }
+
+  none
+}
+
+fn Hearing.find_waiting(self, witness: Villager) -> Size? {
+  @trial.waiting.find_where(given => given.statement.witness == witness)
+}
+
+pub spec fn Hearing.is_outside(self, witness: Villager) -> Bool {
+  (any given in @trial.waiting { given.statement.witness == witness })
+    and every at in @trial.testimony.size..@record.entries.size {
+      @record.entries[at].statement.witness != witness
+    }
 }
 
 // The moves that the court has to hear, for the claim on `play`.
-pub spec fn can_be_heard(record: Record, move: Move) -> Bool {
+pub spec fn can_be_heard(hearing: Hearing, move: Move) -> Bool {
+  record = hearing.record
   match move {
     :ask(at) => record.entries.get(at) is some(entry) and entry.basis is none
     :press(at) =>
       record.entries.get(at) is some(entry) and entry.basis == :saw and entry.particulars is none
     :object(at, _) => record.survives(at)
+    :call(witness) => hearing.is_outside(witness)
   }
 }
 
-// This looks only at the record, so a refusal gives nothing away.
+// This looks only at the record and at who is waiting, so a refusal gives nothing away.
 pub fn Hearing.refusal(self, move: Move) -> Refusal? {
-  entry = @record.entries.get(move.target()) else return :no_such_statement
+  entries = @record.entries
   match move {
-    :ask(_) if entry.basis is not none => :already_answered
-    :press(_) if entry.basis is none => :not_asked_yet
-    :press(_) if entry.basis != :saw => :not_an_eyewitness
-    :press(_) if entry.particulars is not none => :already_answered
+    :call(witness) if @find_waiting(witness) is none => :not_waiting
+    :call(witness) if @find_called(witness) is not none => :already_called
+    :ask(at) | :press(at) | :object(at, _) if at >= entries.size => :no_such_statement
+    :ask(at) if entries[at].basis is not none => :already_answered
+    :press(at) if entries[at].basis is none => :not_asked_yet
+    :press(at) if entries[at].basis != :saw => :not_an_eyewitness
+    :press(at) if entries[at].particulars is not none => :already_answered
     :object(at, _) if not @record.stands(at) => :already_out
     else => none
   }
 }
 
+table minutes_for(move: Move) -> Size {
+  :ask(_) or :press(_) => question_minutes
+  :call(_)             => call_minutes
+  :object(_, _)        => objection_minutes
+}
+
 pub fn Hearing.play(edit self, move: Move) -> Outcome {
   require @minutes_left > 0
   claim never panics except ["deep recursion"]
-  claim (result is not :refused(_)) == can_be_heard(old @record, move)
+  claim (result is not :refused(_)) == can_be_heard(old self, move)
   claim if result is :refused(_) {
     self == old self
   } else {
-    @minutes_left == max(old @minutes_left - if move is :object(_, _) { 5 } else { 1 }, 0)
+    minutes = match move {
+      :ask(_) | :press(_) => 1
+      :call(_) => 3
+      :object(_, _) => 5
+    }
+
+    @minutes_left == max(old @minutes_left - minutes, 0)
   }
 
   claim @trial == old @trial
   claim (old @record).leads_to(@record)
 
   // Nothing that the advocate does can bring a statement back.
-  claim every at in 0..@record.entries.size {
+  claim every at in 0..old @record.entries.size {
     if @record.survives(at) { (old @record).survives(at) }
   } by {
     record.what_is_out_stays_out(old @record, @record, at)
@@ -90,14 +142,25 @@ pub fn Hearing.play(edit self, move: Move) -> Outcome {
         or (result == :upheld and move is :object(target, _) and target == at))
   }
 
+  // Only a call adds a statement. It's that witness's own, with nothing yet known about it.
+  claim if move is :call(witness) and (old self).is_outside(witness) {
+    any given in @trial.waiting {
+      given.statement.witness == witness
+        and @testimony == old @testimony + [given]
+        and @record.entries == old @record.entries + [Entry { statement: given.statement }]
+    }
+  } else {
+    @testimony == old @testimony
+  }
+
   // A witness who is asked has to say how they really know.
   claim if move is :ask(at) and at < @record.entries.size {
-    @record.entries[at].basis == (old @trial).testimony[at].basis
+    @record.entries[at].basis == (old @testimony)[at].basis
   }
 
   // An eyewitness who is pressed has to give their own place, day and obstacle.
   claim if move is :press(at) and (old @record.entries).get(at)?.basis == :saw {
-    (old @trial).testimony[at].when_pressed is some(follow_up)
+    (old @testimony)[at].when_pressed is some(follow_up)
       and @record.entries[at].particulars == follow_up.particulars
   }
 
@@ -115,13 +178,17 @@ pub fn Hearing.play(edit self, move: Move) -> Outcome {
   if @refusal(move) is some(reason) { return :refused(reason) }
 
   // A move that's begun before tea is heard in full.
-  minutes = if move is :object(_, _) { objection_minutes } else { question_minutes }
-  @minutes_left = max(@minutes_left - minutes, 0)
+  @minutes_left = max(@minutes_left - minutes_for(move), 0)
 
   match move {
-    :ask(at) => @record.note_basis(at, @trial.testimony[at].basis)
+    :call(witness) => {
+      given = @trial.waiting[@find_waiting(witness) else panic("only a waiting witness is called")]
+      @record.enter(given.statement)
+      @testimony.push(given)
+    }
+    :ask(at) => @record.note_basis(at, @testimony[at].basis)
     :press(at) => {
-      follow_up = @trial.testimony[at].when_pressed else panic("every sighting has a follow-up")
+      follow_up = @testimony[at].when_pressed else panic("every sighting has a follow-up")
       @record.note_particulars(at, follow_up.particulars)
     }
     :object(at, ground) => return if @record.object(at, ground, :advocate) {

@@ -1,4 +1,5 @@
 import ./trials/lady_day
+import ./trials/midsummer
 
 // Positions in the Lady Day trial.
 const baker = 0
@@ -38,4 +39,35 @@ test "an objection in the last minute is heard in full" {
   var hearing = Hearing(Trial { ..lady_day.script(), minutes: 2 })
   expect hearing.play(:ask(colonel)) == :answered
   expect hearing.play(:object(colonel, :guesswork)) == :upheld and hearing.minutes_left == 0
+}
+
+test "a call takes three minutes, and its statement is then like any other" {
+  var hearing = Hearing(midsummer.script())
+  expect hearing.play(:ask(11)) == :refused(:no_such_statement)
+  expect hearing.play(:call(:brother)) == :answered and hearing.minutes_left == 32
+  expect hearing.find_called(:brother) == 11
+  expect hearing.play(:ask(11)) == :answered and hearing.play(:press(11)) == :answered
+  expect hearing.play(:object(11, :hearsay)) == :overruled
+}
+
+test "only somebody who is still outside can be called" {
+  var hearing = Hearing(midsummer.script())
+  expect hearing.play(:call(:brother)) == :answered
+  expect hearing.play(:call(:brother)) == :refused(:already_called)
+  expect hearing.play(:call(each(:child, :peddler))) == :refused(:not_waiting)
+  expect hearing.minutes_left == 32 and hearing.record.entries.size == 12
+}
+
+test "a call in the last minute is heard in full" {
+  var hearing = Hearing(Trial { ..midsummer.script(), minutes: 1 })
+  expect hearing.play(:call(:brother)) == :answered and hearing.minutes_left == 0
+  expect hearing.record.entries.size == 12
+}
+
+test "a called witness and their repeater are one source, once that's shown" {
+  var hearing = Hearing(midsummer.script())
+  _ = hearing.play(:call(:brother))
+  expect verdict.weigh(hearing.record, 1).defenders == [:child, :brother]
+  _ = hearing.play(:ask(10))
+  expect verdict.weigh(hearing.record, 1).defenders == [:brother]
 }

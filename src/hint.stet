@@ -32,13 +32,15 @@ pub fn consult(hearing: Hearing) -> Text {
 }
 
 fn gesture(hearing: Hearing, move: Move) -> Text {
-  witness = hearing.record.entries[move.target()].statement.witness.title
-  number = move.target() + 1
   match move {
-    :ask(_) =>
-      "Marjorie stares at {witness}. She would like to know where statement {number} came from."
-    :press(_) =>
-      "Marjorie lowers her neck at {witness}. There is more to be had out of statement {number}."
-    :object(_, _) => "Marjorie hisses at {witness}. You have heard enough to be rid of statement {number}, if you can name the ground."
+    :call(witness) =>
+      "Marjorie goes and honks under the door. She would like you to call {witness.short_name}."
+    :ask(at) => "Marjorie stares at {speaker(hearing, at)}. She would like to know where statement {at + 1} came from."
+    :press(at) => "Marjorie lowers her neck at {speaker(hearing, at)}. There is more to be had out of statement {at + 1}."
+    :object(at, _) => "Marjorie hisses at {speaker(hearing, at)}. You have heard enough to be rid of statement {at + 1}, if you can name the ground."
   }
+}
+
+fn speaker(hearing: Hearing, at: Size) -> Text {
+  hearing.record.entries[at].statement.witness.title
 }

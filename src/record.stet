@@ -83,6 +83,14 @@ pub fn Record.new(statements: [Statement]) -> Record {
   Record { entries: statements.map(statement => Entry { statement }) }
 }
 
+// Gives the statement of a witness who has been called the next unused number.
+pub fn Record.enter(edit self, take statement: Statement) {
+  claim @entries == old @entries + [Entry { statement }]
+  claim (old self).leads_to(self)
+
+  @entries.push(Entry { statement })
+}
+
 pub fn Record.note_basis(edit self, at: Size, basis: Basis) {
   require at < @entries.size and @entries[at].basis is none
   require if basis.footing() is some(earlier) { earlier < at }
@@ -130,16 +138,17 @@ pub fn Record.stands(self, at: Size) -> Bool {
   @stands(earlier)
 }
 
-// True if `later` has every ruling and answer that this record has.
+// True if `later` has every statement, ruling and answer that this record has.
 pub spec fn Record.leads_to(self, later: Record) -> Bool {
-  later.entries.size == @entries.size and every at, entry in @entries {
-    (entry.strike is none or later.entries[at].strike == entry.strike)
+  later.entries.size >= @entries.size and every at, entry in @entries {
+    later.entries[at].statement == entry.statement
+      and (entry.strike is none or later.entries[at].strike == entry.strike)
       and (entry.basis is none or later.entries[at].basis == entry.basis)
       and (entry.particulars is none or later.entries[at].particulars == entry.particulars)
   }
 }
 
-// No further question or objection brings a statement back.
+// No further call, question or objection brings a statement back.
 pub proof fn what_is_out_stays_out(record: Record, later: Record, at: Size) {
   require record.leads_to(later), at < record.entries.size
   claim if later.survives(at) { record.survives(at) }

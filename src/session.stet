@@ -3,7 +3,7 @@ import ./clerk
 import ./command { Command }
 import ./courtroom
 import ./docket
-import ./hearing { Hearing, can_be_heard, objection_minutes, question_minutes }
+import ./hearing { Hearing, call_minutes, can_be_heard, objection_minutes, question_minutes }
 import ./hint
 import ./judgment
 import ./page { Page }
@@ -45,7 +45,7 @@ spec fn understood(line: Str) -> Command? {
 spec fn Session.is_free(self, order: Command) -> Bool {
   match order {
     :record | :notes | :hint | :help => true
-    :move(move) => @phase != :sitting or not can_be_heard(@hearing.record, move)
+    :move(move) => @phase != :sitting or not can_be_heard(@hearing, move)
     :rest => @phase != :sitting
     :next => @position == docket.trials.size - 1
     :again | :quit => false
@@ -73,6 +73,13 @@ pub fn Session.respond(edit self, edit out: Page, line: Str) {
       and (entry.strike is none
         or entry.strike == before?.strike
         or (entry.strike is some(strike) and order == :move(:object(at, strike.ground))))
+  }
+
+  // Nobody comes in from outside unless this line calls them.
+  claim every at in @hearing.trial.testimony.size..@hearing.record.entries.size {
+    (order is not some(:again | :next) and at < old @hearing.record.entries.size)
+      or order == :move(:call(@hearing.record.entries[at].statement.witness))
+      or self == old self
   }
 
   // The advocate's work is lost only by asking for another hearing.
@@ -171,6 +178,7 @@ fn write_help(edit out: Page) {
   out.item("  ask 2             ", "how does the witness know statement 2? ({question})")
   out.item("  press 2           ", "where was that eyewitness, and when? ({question})")
   out.item("  object 2 hearsay  ", "have it struck ({objection_minutes} minutes, upheld or not)")
+  out.item("  call NAME         ", "bring in a witness for her ({call_minutes} minutes)")
   out.item("  record, notes     ", "read the statements, or the answers so far")
   out.item("  hint              ", "consult your client")
   out.item("  rest              ", "stop there, and hear the judgment")

@@ -38,7 +38,7 @@ test "whatever is typed, lines fit, and no answer is shown before it's asked for
 
     shown = flattened(out.lines.join(" "))
     for at, entry in game.hearing.record.entries {
-      testimony = game.hearing.trial.testimony[at]
+      testimony = game.hearing.testimony[at]
       if entry.basis is none { expect not shown.contains(flattened(testimony.answer)) }
       if entry.particulars is none and testimony.when_pressed is some(more) {
         expect not shown.contains(flattened(more.answer))

@@ -1,5 +1,6 @@
 // The script of a trial: the charge, and what each witness will say if they're asked.
 import ./record { Basis, Ground, Particulars, Statement }
+import ./village { Villager }
 
 pub data Count {
   allegation: Text,  // This follows the word "that".
@@ -15,12 +16,13 @@ pub data Testimony {
   when_pressed: FollowUp? = none,
 } where (basis == :saw) == (when_pressed is not none)
 
-// What the advocate can do about the statement at a position.
-pub type Move = ask(Size) | press(Size) | object(Size, Ground)
+// What can be done in court. A number is the position of a statement in the record.
+pub type Move = ask(Size) | press(Size) | object(Size, Ground) | call(Villager)
 
-pub fn Move.target(self) -> Size {
+pub fn Move.target(self) -> Size? {
   match self {
     :ask(at) | :press(at) | :object(at, _) => at
+    :call(_) => none
   }
 }
 
@@ -29,13 +31,17 @@ pub data Trial {
   scene: Text,
   minutes: Size,
   counts: List<Count>,
-  testimony: List<Testimony> = [],
-  defense: List<Move> = [],  // One way to clear the goose of every count.
-  epilogue: Text,            // What really happened, which is told after an acquittal.
-} where every at, given in testimony { given.fits(at, counts.size) }
+  testimony: List<Testimony> = [],  // The opening statements.
+  waiting: List<Testimony> = [],    // What those outside would say for the goose.
+  defense: List<Move> = [],         // One way to clear the goose of every count.
+  epilogue: Text,                   // What really happened, which is told after an acquittal.
+}
+  where (every at, given in testimony { given.fits(at, counts.size) }) and every given in waiting {
+    given.fits(testimony.size, counts.size) and given.statement.side == :defending
+  }
 
 // Testimony has to bear on a count of the charge, and can be built only on an earlier statement.
-fn Testimony.fits(self, at: Size, count_total: Size) -> Bool {
+pub fn Testimony.fits(self, at: Size, count_total: Size) -> Bool {
   if @basis.footing() is some(earlier) and earlier >= at { return false }
   @statement.count < count_total
 }
@@ -46,4 +52,10 @@ pub fn Trial.add(edit self, take testimony: Testimony) -> Size {
 
   @testimony.push(testimony)
   @testimony.size - 1
+}
+
+pub fn Trial.add_waiting(edit self, take testimony: Testimony) {
+  require testimony.fits(@testimony.size, @counts.size) and testimony.statement.side == :defending
+
+  @waiting.push(testimony)
 }

@@ -1,17 +1,18 @@
-// Everyone who gives evidence, or whose account a witness repeats.
-pub table Villager | title: Str       | role: Str {
-  baker            | "Mr Bannock"     | "the baker"
-  postmistress     | "Mrs Pell"       | "the postmistress"
-  innkeeper        | "Mr Tuck"        | "the innkeeper"
-  vicar            | "Reverend Mole"  | "the vicar"
-  colonel          | "Colonel Bragg"  | "retired"
-  teacher          | "Miss Larch"     | "the schoolmistress"
-  constable        | "Constable Hobb" | "on duty"
-  doctor           | "Dr Fenn"        | "the physician"
-  laundress        | "Widow Sudd"     | "the laundress"
-  thatcher         | "Old Nat"        | "the thatcher"
-  child            | "Posy Tuck"      | "aged seven"
-  brother          | "Wilf Tuck"      | "aged nine"
-  carrier          | "Jem Dray"       | "the carrier"
-  peddler          | "Ribbon Annie"   | "the peddler"
+// Everyone who gives evidence, or whose account a witness repeats. A witness is called by their
+// short name.
+pub table Villager | title: Str       | short_name: Str | role: Str {
+  baker            | "Mr Bannock"     | "Bannock"       | "the baker"
+  postmistress     | "Mrs Pell"       | "Pell"          | "the postmistress"
+  innkeeper        | "Mr Tuck"        | "Tuck"          | "the innkeeper"
+  vicar            | "Reverend Mole"  | "Mole"          | "the vicar"
+  colonel          | "Colonel Bragg"  | "Bragg"         | "retired"
+  teacher          | "Miss Larch"     | "Larch"         | "the schoolmistress"
+  constable        | "Constable Hobb" | "Hobb"          | "on duty"
+  doctor           | "Dr Fenn"        | "Fenn"          | "the physician"
+  laundress        | "Widow Sudd"     | "Sudd"          | "the laundress"
+  thatcher         | "Old Nat"        | "Nat"           | "the thatcher"
+  child            | "Posy Tuck"      | "Posy"          | "aged seven"
+  brother          | "Wilf Tuck"      | "Wilf"          | "aged nine"
+  carrier          | "Jem Dray"       | "Jem"           | "the carrier"
+  peddler          | "Ribbon Annie"   | "Annie"         | "the peddler"
 }

@@ -1,5 +1,5 @@
 // The second trial adds reasoning that can only be toppled, a view that another witness spoils, a
-// sighting from another day, and hearsay that the advocate should leave alone.
+// sighting from another day, and hearsay for the goose, whose teller can be called.
 import ../record { Obstacle, Particulars, Statement }
 import ../trial { Count, FollowUp, Testimony, Trial }
 
@@ -188,11 +188,26 @@ pub fn script() -> Trial {
       side: :defending,
       words: "Marjorie never touched it. It was somebody with ears.",
     },
-    answer: """
-      My brother Wilf told me. He was under the table. He can't come to court because he's still
-      being spoken to about it.
-      """,
+    answer: "My brother Wilf told me. He was under the table. He's been spoken to about it.",
     basis: :rumor(:brother),
+  })
+
+  trial.add_waiting(Testimony {
+    statement: Statement {
+      witness: :brother,
+      count: cake,
+      side: :defending,
+      words: "It wasn't the goose. Geese don't wag.",
+    },
+    answer: "I saw it. I was as near as I am to you, only stickier.",
+    basis: :saw,
+    when_pressed: FollowUp {
+      answer: """
+        Under the cake table, on the day of the fete, from two till they found me. The sponge came
+        down right in front of my nose. I was only there in case anything fell off.
+        """,
+      particulars: Particulars { place: "under the cake table" },
+    },
   })
 
   trial.defense = [
