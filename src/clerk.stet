@@ -1,4 +1,4 @@
-// What the clerk reads back: the state of the record, and the answers given so far.
+// What the clerk reads back: the state of the record, who is waiting, and the answers given so far.
 import ./hearing { Hearing }
 import ./page { Page }
 import ./record { Entry, Record, Statement }
@@ -62,6 +62,25 @@ pub fn source_note(record: Record, entry: Entry) -> Text {
     :guessed => "assumed it"
     :reasoned(earlier) => "reasoned it from statement {earlier + 1}"
   }
+}
+
+pub fn write_witnesses(edit out: Page, waiting: [Statement]) {
+  if waiting.is_empty() {
+    out.paragraph("Nobody is waiting outside.")
+    return
+  }
+
+  out.paragraph("Waiting outside, to speak for the goose:")
+  out.gap()
+  for statement in waiting {
+    Statement { witness, count, words, .. } = statement
+    out.item(
+      "  {witness.short_name.pad_end(8)}",
+      "{witness.title}, {witness.role}, on count {count + 1}: \"{words}\"",
+    )
+  }
+
+  out.paragraph("To bring one in, type call and the name on the left.")
 }
 
 pub fn write_notes(edit out: Page, hearing: Hearing) {

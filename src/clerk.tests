@@ -1,5 +1,5 @@
 import ./helpers { lady_day_after, midsummer_after, unwrapped }
-import ./invented { Sketches }
+import ./invented { Sketches, Visitors }
 import ./trial { Move }
 import ./trials/michaelmas
 
@@ -75,20 +75,23 @@ fn expected_line(hearing: Hearing, at: Size) -> Text {
 
   var line = "{witness.title}, {witness.role}"
   if entry.statement.side == :defending { line += ", FOR THE GOOSE" }
-  line += ": \"Tale {at + 1}.\""
+  line += ": \"{entry.statement.words}\""
   if entry.basis is not none { line += " [{note}]" }
   line
 }
 
 test "in any trial, the record lists each statement under its count, with its side and its fate" (
   sketches: Sketches,
+  visitors: Visitors,
 ) {
-  hearing = invented.played(sketches)
+  hearing = invented.played(sketches, visitors)
   var expected = List<Text>()
   for position, count in hearing.trial.counts {
     expected.push("COUNT {position + 1}: that {count.allegation}.")
-    for at, sketch in sketches {
-      if sketch.count == position { expected.push("{at + 1}. {expected_line(hearing, at)}") }
+    for at, given in hearing.testimony {
+      if given.statement.count == position {
+        expected.push("{at + 1}. {expected_line(hearing, at)}")
+      }
     }
 
     against = invented.accounts(hearing, position, :accusing).size

@@ -3,13 +3,23 @@ import ./record { Ground }
 import ./trial { Move }
 import ./village { Villager }
 
-pub type Command = move(Move) | record | notes | hint | help | rest | again | next | quit
+pub type Command =
+  | move(Move)
+  | record
+  | notes
+  | witnesses
+  | hint
+  | help
+  | rest
+  | again
+  | next
+  | quit
 
 pub table Mistake | advice: Str {
   unknown         | "The magistrate does not follow you. Type help for what you can say."
   no_number       | "Which statement? Give one number, as in: ask 2"
   no_ground       | "On which ground: hearsay, guesswork, blind or stale? As in: object 2 hearsay"
-  no_name         | "Call whom? Give the one-word name of somebody who is waiting outside."
+  no_name         | "Call whom? Give one name. Type witnesses to see who is waiting."
 }
 
 // These are skipped, so that "I object to statement 3 as hearsay!" is understood.
@@ -33,6 +43,7 @@ pub fn parse(line: Str) -> Command {
     ["ask" | "a" | "press" | "p", ..] => fail Mistake.no_number
     ["record" | "r"] => :record
     ["notes" | "n"] => :notes
+    ["witnesses"] => :witnesses
     ["hint" | "goose"] => :hint
     ["help" | "rules" | "?"] => :help
     else => fail Mistake.unknown

@@ -10,6 +10,7 @@ test "each word and its short forms give their own command" {
   expect parse("{each("object", "objection", "o")} 2 stale") == :move(:object(1, :stale))
   expect parse(each("record", "r")) == :record
   expect parse(each("notes", "n")) == :notes
+  expect parse("witnesses") == :witnesses
   expect parse(each("hint", "goose")) == :hint
   expect parse(each("help", "rules", "?")) == :help
   expect parse(each("rest", "I rest", "rest my case", "Rest the case!")) == :rest

@@ -1,6 +1,8 @@
 import ./helpers { lady_day_after, midsummer_after, unwrapped }
-import ./invented { Knowledge, Sketches }
+import ./invented { Knowledge, Sketches, Visitors }
+import ./judgment
 import ./record { Side }
+import ./trial { Trial }
 import ./trials/michaelmas
 
 // What's told of `move` in the Lady Day trial, after the earlier moves.
@@ -140,11 +142,12 @@ test "in any trial, what's told of a move is what it did to the record" (
 }
 
 // All that the court says in these moves, and then reads back.
-fn proceedings(sketches: Sketches, moves: [Move]) -> List<Text> {
-  var out = Page(), hearing = Hearing(invented.script(sketches))
+fn proceedings(trial: Trial, moves: [Move]) -> List<Text> {
+  var out = Page(), hearing = Hearing(trial)
   for move in moves { play(edit out, edit hearing, move) }
   clerk.write_record(edit out, hearing)
   clerk.write_notes(edit out, hearing)
+  judgment.write(edit out, hearing.record, trial.counts)
   out.lines
 }
 
@@ -164,5 +167,16 @@ test "nothing said in court depends on an answer that wasn't asked for" (
     for ground in Ground.all { moves.push(:object(at, ground)) }
   }
 
-  expect proceedings(altered, moves) == proceedings(sketches, moves)
+  expect proceedings(invented.script(altered), moves)
+    == proceedings(invented.script(sketches), moves)
+}
+
+test "a trial goes just as if those who are never called had stayed at home" (
+  sketches: Sketches,
+  visitors: Visitors,
+) {
+  trial = invented.script(sketches, visitors)
+  moves = invented.moves(sketches, visitors)
+  called = trial.waiting.filter(given => moves.has(:call(given.statement.witness)))
+  expect proceedings(trial, moves) == proceedings(Trial { ..trial, waiting: called }, moves)
 }

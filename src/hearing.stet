@@ -1,6 +1,6 @@
 // A trial in progress. Calls and questions move facts from the script into the record, and the
 // clock runs.
-import ./record { Entry, Record, Strike }
+import ./record { Entry, Record, Statement, Strike }
 import ./trial { Move, Testimony, Trial }
 import ./verdict
 import ./village { Villager }
@@ -61,6 +61,12 @@ pub fn Hearing.find_called(self, witness: Villager) -> Size? {
   }
 
   none
+}
+
+// What those who haven't been called would say, without how they know.
+pub fn Hearing.still_waiting(self) -> List<Statement> {
+  offered = @trial.waiting.map(given => given.statement)
+  offered.filter(statement => @find_called(statement.witness) is none)
 }
 
 fn Hearing.find_waiting(self, witness: Villager) -> Size? {

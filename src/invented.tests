@@ -1,4 +1,4 @@
-// Generated trials, for the cases that the three scripts leave out: a witness who speaks twice or
+// Generated trials, for the cases that the scripts leave out: a witness who speaks twice or
 // on both sides, a repeater on another count, and a count with no testimony.
 import ./hearing { Hearing }
 import ./record { Basis, Ground, Obstacle, Particulars, Side, Statement }
@@ -30,6 +30,21 @@ pub data Sketch {
 
 pub type Sketches = List<Sketch> where it.size <= 12
 
+// A witness who waits outside. They speak for the goose, whatever side their sketch gives.
+pub data Visitor { sketch: Sketch, is_called: Bool }
+
+pub type Visitors = List<Visitor> where it.size <= 4
+
+// Nobody waits twice.
+fn distinct(visitors: [Visitor]) -> List<Visitor> {
+  var kept = List<Visitor>()
+  for visitor in visitors {
+    if not kept.any(other => other.sketch.witness == visitor.sketch.witness) { kept.push(visitor) }
+  }
+
+  kept
+}
+
 fn Sketch.basis(self, at: Size) -> Basis {
   match @knowledge {
     :saw(_, _, _) => :saw
@@ -52,7 +67,17 @@ fn Sketch.follow_up(self) -> FollowUp? {
   }
 }
 
-pub fn script(sketches: [Sketch]) -> Trial {
+// It can be built on any statement before position `at`.
+fn Sketch.testimony(self, at: Size, words: Str) -> Testimony {
+  Testimony {
+    statement: Statement { witness: Villager.all[@witness], count: @count, side: @side, words },
+    answer: "My answer is {@basis(at)}.",
+    basis: @basis(at),
+    when_pressed: @follow_up(),
+  }
+}
+
+pub fn script(sketches: [Sketch], visitors: [Visitor] = []) -> Trial {
   var trial = Trial {
     title: "A trial",
     scene: "The court sits.",
@@ -64,39 +89,41 @@ pub fn script(sketches: [Sketch]) -> Trial {
     epilogue: "It was the spaniel.",
   }
 
-  for at, sketch in sketches {
-    _ = trial.add(Testimony {
-      statement: Statement {
-        witness: Villager.all[sketch.witness],
-        count: sketch.count,
-        side: sketch.side,
-        words: "Tale {at + 1}.",
-      },
-      answer: "My answer is {sketch.basis(at)}.",
-      basis: sketch.basis(at),
-      when_pressed: sketch.follow_up(),
-    })
+  for at, sketch in sketches { _ = trial.add(sketch.testimony(at, "Tale {at + 1}.")) }
+  for visitor in distinct(visitors) {
+    sketch = Sketch { ..visitor.sketch, side: :defending }
+    trial.add_waiting(sketch.testimony(sketches.size, "Plea {sketch.witness}."))
   }
 
   trial
 }
 
-pub fn moves(sketches: [Sketch]) -> List<Move> {
+fn Treatment.moves(self, at: Size) -> List<Move> {
   var made = List<Move>()
-  for at, sketch in sketches {
-    if sketch.treatment != :ignore { made.push(:ask(at)) }
-    if sketch.treatment is :press | :attack { made.push(:press(at)) }
-    if sketch.treatment == :attack {
-      for ground in Ground.all { made.push(:object(at, ground)) }
-    }
+  if self != :ignore { made.push(:ask(at)) }
+  if self is :press | :attack { made.push(:press(at)) }
+  if self == :attack {
+    for ground in Ground.all { made.push(:object(at, ground)) }
   }
 
   made
 }
 
-pub fn played(sketches: [Sketch]) -> Hearing {
-  var hearing = Hearing(script(sketches))
-  for move in moves(sketches) { _ = hearing.play(move) }
+// Visitors are called last first, so that their numbers don't follow the script's order.
+pub fn moves(sketches: [Sketch], visitors: [Visitor] = []) -> List<Move> {
+  var made = List<Move>()
+  for at, sketch in sketches { made.append(sketch.treatment.moves(at)) }
+  for turn, visitor in distinct(visitors).filter(visitor => visitor.is_called).reversed() {
+    made.push(:call(Villager.all[visitor.sketch.witness]))
+    made.append(visitor.sketch.treatment.moves(sketches.size + turn))
+  }
+
+  made
+}
+
+pub fn played(sketches: [Sketch], visitors: [Visitor] = []) -> Hearing {
+  var hearing = Hearing(script(sketches, visitors))
+  for move in moves(sketches, visitors) { _ = hearing.play(move) }
   hearing
 }
 

@@ -1,7 +1,7 @@
 import ./docket
 import ./hearing { Hearing }
 import ./helpers { lady_day_after, unwrapped }
-import ./invented { Sketches }
+import ./invented { Sketches, Visitors }
 import ./record { Ground, Statement }
 
 fn judgment_of(hearing: Hearing) -> Text {
@@ -119,8 +119,9 @@ fn expected_side(heading: Str, record: Record, accounts: Map<Villager, List<Size
 
 test "in any trial, each survivor is cited once, under its own count, side and source" (
   sketches: Sketches,
+  visitors: Visitors,
 ) {
-  hearing = invented.played(sketches)
+  hearing = invented.played(sketches, visitors)
   var expected = "", penalties = List<Text>()
   for position, count in hearing.trial.counts {
     against = invented.accounts(hearing, position, :accusing)

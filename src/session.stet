@@ -44,7 +44,7 @@ spec fn understood(line: Str) -> Command? {
 // True of a command that only reads, or that the court can't act on.
 spec fn Session.is_free(self, order: Command) -> Bool {
   match order {
-    :record | :notes | :hint | :help => true
+    :record | :notes | :witnesses | :hint | :help => true
     :move(move) => @phase != :sitting or not can_be_heard(@hearing, move)
     :rest => @phase != :sitting
     :next => @position == docket.trials.size - 1
@@ -124,6 +124,7 @@ fn Session.obey(edit self, edit out: Page, order: Command) {
     }
     :record => clerk.write_record(edit out, @hearing)
     :notes => clerk.write_notes(edit out, @hearing)
+    :witnesses => clerk.write_witnesses(edit out, @hearing.still_waiting())
     :hint => out.paragraph(hint.consult(@hearing))
     :again => self = open_trial(edit out, @position)
     :next if @is_last() => out.paragraph("That is all the charges there are. For now.")
@@ -153,9 +154,12 @@ fn Session.write_ending(self, edit out: Page, last_words: Str) {
 
 fn Session.write_prompt(self, edit out: Page) {
   match @phase {
-    :sitting => out.paragraph(
-      "[{@hearing.minutes_left.with_noun("minute")} until tea] ask, press, object, record, notes, hint, rest, help"
-    )
+    :sitting => {
+      calling = if @hearing.still_waiting().is_empty() { "" } else { "witnesses, call, " }
+      out.paragraph(
+        "[{@hearing.minutes_left.with_noun("minute")} until tea] ask, press, object, {calling}record, notes, hint, rest, help"
+      )
+    }
     :judged if @is_last() => out.paragraph("[The court has risen] again, record, notes, quit")
     :judged => out.paragraph("[The court has risen] next, again, record, notes, quit")
     :left => {}
@@ -178,7 +182,8 @@ fn write_help(edit out: Page) {
   out.item("  ask 2             ", "how does the witness know statement 2? ({question})")
   out.item("  press 2           ", "where was that eyewitness, and when? ({question})")
   out.item("  object 2 hearsay  ", "have it struck ({objection_minutes} minutes, upheld or not)")
-  out.item("  call NAME         ", "bring in a witness for her ({call_minutes} minutes)")
+  out.item("  witnesses         ", "see who waits outside to speak for her")
+  out.item("  call NAME         ", "have their statement entered ({call_minutes} minutes)")
   out.item("  record, notes     ", "read the statements, or the answers so far")
   out.item("  hint              ", "consult your client")
   out.item("  rest              ", "stop there, and hear the judgment")

@@ -1,4 +1,5 @@
 import ./trial { Move }
+import ./village { Villager }
 
 type Number = Int where 0 <= it <= 15
 
@@ -7,10 +8,11 @@ type Step =
   | press(Number)
   | object(Number, Ground)
   | examine(Number, Ground)  // All three in turn, so that objections are often upheld.
+  | call(Villager)
   | word(Word)
   | anything(Text)
 
-type Word = record | notes | hint | help | rest | again | next
+type Word = record | notes | witnesses | hint | help | rest | again | next
 
 fn Step.lines(self) -> List<Text> {
   match self {
@@ -18,6 +20,7 @@ fn Step.lines(self) -> List<Text> {
     :press(number) => ["press {number}"]
     :object(number, ground) => ["object {number} {ground.name}"]
     :examine(number, ground) => ["a {number}", "p {number}", "o {number} {ground.name}"]
+    :call(person) => ["call {person.short_name}"]
     :word(word) => [word.name]
     :anything(text) => [text]
   }
@@ -43,6 +46,12 @@ test "whatever is typed, lines fit, and no answer is shown before it's asked for
       if entry.particulars is none and testimony.when_pressed is some(more) {
         expect not shown.contains(flattened(more.answer))
       }
+    }
+
+    for given in game.hearing.trial.waiting {
+      if game.hearing.find_called(given.statement.witness) is not none { continue }
+      expect not shown.contains(flattened(given.answer))
+      if given.when_pressed is some(more) { expect not shown.contains(flattened(more.answer)) }
     }
   }
 }
@@ -80,6 +89,7 @@ fn Step.moves(self) -> List<Move> {
       :press(number - 1),
       :object(number - 1, ground),
     ]
+    :call(person) => [:call(person)]
     else => []
   }
 }
@@ -156,4 +166,51 @@ test "a line about a statement doesn't end the hearing or throw it away" {
   game.respond(edit out, each("next statement", "the statement again", "on to the rest"))
   expect game.phase == :sitting and game.position == 0
   expect game.hearing.record == before.hearing.record
+}
+
+fn open_at(position: Size) -> Session {
+  var opening = Page()
+  open_trial(edit opening, position)
+}
+
+// Types lines that are separated by commas, and returns the reply to the last of them.
+fn Session.say(edit self, lines: Str) -> Text {
+  var out = Page()
+  for line in lines.split(',') {
+    out = Page()
+    @respond(edit out, line)
+  }
+
+  flattened(out.lines.join(" "))
+}
+
+const lady_day = 0
+const midsummer = 1
+
+test "Wilf waits at Midsummer, and can be called once in each hearing" {
+  var game = open_at(midsummer)
+  expect game.say("witnesses").contains(
+    `Wilf Wilf Tuck, aged nine, on count 2: "It wasn't the goose. Geese don't wag." To bring`
+  )
+  expect game.say("call nobody").starts_with("Call whom?")
+  expect game.say("ask 12").starts_with("The statements are numbered from 1 to 11. [35 minutes")
+  expect game.say("record").contains("Count 2: 5 sources against her, 1 for her.")
+
+  called = game.say("call wilf")
+  expect called.contains("statement 12") and called.contains("[32 minutes")
+  expect called.contains("Count 2: 5 sources against her, 2 for her.")
+  expect game.say("call WILF").contains("already been called") and game.hearing.minutes_left == 32
+  expect game.say("witnesses").starts_with("Nobody is waiting outside.")
+
+  asked = game.say("ask 11")
+  expect asked.contains("Count 2: 5 sources against her, 1 for her.")
+  expect asked.contains("[31 minutes")
+
+  expect game.say("again, witnesses").contains("Wilf") and game.hearing.record.entries.size == 11
+}
+
+test "calling is offered only while somebody is waiting" {
+  expect first_reply(midsummer, "notes").contains("object, witnesses, call, record")
+  expect first_reply(midsummer, "call wilf").contains("object, record")
+  expect first_reply(lady_day, "notes").contains("object, record")
 }
