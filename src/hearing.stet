@@ -1,6 +1,7 @@
 // A trial in progress. Calls and questions move facts from the script into the record, and the
 // clock runs.
-import ./record { Entry, Record, Statement, Strike }
+import ./beadle
+import ./record { Counsel, Entry, Record, Statement, Strike }
 import ./trial { Move, Testimony, Trial }
 import ./verdict
 import ./village { Villager }
@@ -26,6 +27,7 @@ pub type Hearing {
   pub readonly testimony: List<Testimony>,  // The script for each statement in the record.
   pub readonly record: Record,
   pub readonly minutes_left: Size,
+  pub readonly has_beadle_spoken: Bool = false,
 }
   // The opening statements come first, and then those of witnesses who were waiting.
   claim @testimony.size >= @trial.testimony.size and every at, given in @testimony {
@@ -45,7 +47,7 @@ pub type Hearing {
 
 pub fn Hearing.new(take trial: Trial) -> Hearing {
   claim result.trial == trial and result.minutes_left == trial.minutes
-  claim result.testimony == trial.testimony
+  claim result.testimony == trial.testimony and not result.has_beadle_spoken
   claim every entry in result.record.entries {
     entry.basis is none and entry.particulars is none and entry.strike is none
   }
@@ -115,7 +117,7 @@ table minutes_for(move: Move) -> Size {
 }
 
 pub fn Hearing.play(edit self, move: Move) -> Outcome {
-  require @minutes_left > 0
+  require @minutes_left > 0 and not @has_beadle_spoken
   claim never panics except ["deep recursion"]
   claim (result is not :refused(_)) == can_be_heard(old self, move)
   claim if result is :refused(_) {
@@ -130,7 +132,7 @@ pub fn Hearing.play(edit self, move: Move) -> Outcome {
     @minutes_left == max(old @minutes_left - minutes, 0)
   }
 
-  claim @trial == old @trial
+  claim @trial == old @trial and not @has_beadle_spoken
   claim (old @record).leads_to(@record)
 
   // Nothing that the advocate does can bring a statement back.
@@ -185,7 +187,11 @@ pub fn Hearing.play(edit self, move: Move) -> Outcome {
 
   // A move that's begun before tea is heard in full.
   @minutes_left = max(@minutes_left - minutes_for(move), 0)
+  @hear(move, :advocate)
+}
 
+// The law is the same whoever makes the move, which has to be one that isn't refused.
+fn Hearing.hear(edit self, move: Move, counsel: Counsel) -> Outcome {
   match move {
     :call(witness) => {
       given = @trial.waiting[@find_waiting(witness) else panic("only a waiting witness is called")]
@@ -197,7 +203,7 @@ pub fn Hearing.play(edit self, move: Move) -> Outcome {
       follow_up = @testimony[at].when_pressed else panic("every sighting has a follow-up")
       @record.note_particulars(at, follow_up.particulars)
     }
-    :object(at, ground) => return if @record.object(at, ground, :advocate) {
+    :object(at, ground) => return if @record.object(at, ground, counsel) {
       :upheld
     } else {
       :overruled
@@ -205,6 +211,23 @@ pub fn Hearing.play(edit self, move: Move) -> Outcome {
   }
 
   :answered
+}
+
+// One of the Beadle's moves, and the record as it left it.
+pub data Step { move: Move, record: Record }
+
+// Ends the hearing with the Beadle's turn, and returns what he did.
+pub fn Hearing.hear_the_beadle(edit self) -> List<Step> {
+  require not @has_beadle_spoken
+
+  var steps = List<Step>()
+  while beadle.next_move(@record) is some(move) {
+    _ = @hear(move, :beadle)
+    steps.push(Step { move, record: @record })
+  }
+
+  @has_beadle_spoken = true
+  steps
 }
 
 // True if the record, as it stands, proves none of the counts.

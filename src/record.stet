@@ -195,6 +195,11 @@ fn Record.upholds(self, entry: Entry, ground: Ground) -> Bool {
   }
 }
 
+// Returns the first ground on which an objection to this entry would be upheld.
+pub fn Record.find_ground(self, entry: Entry) -> Ground? {
+  Ground.all.first_where(ground => @upholds(entry, ground))
+}
+
 // Rules on an objection, and returns true if it's upheld. Only this can strike a statement.
 pub fn Record.object(edit self, at: Size, ground: Ground, objector: Counsel) -> Bool {
   require at < @entries.size and @stands(at)

@@ -17,8 +17,8 @@ pub type Session {
   hearing: Hearing,
   pub readonly phase: Phase,
 }
-  // The court never sits past teatime.
-  claim if @phase == :sitting { @hearing.minutes_left > 0 }
+  // The court never sits past teatime, or after the Beadle's turn.
+  claim if @phase == :sitting { @hearing.minutes_left > 0 and not @hearing.has_beadle_spoken }
 
 pub fn start(edit out: Page) -> Session {
   out.heading("The Village Versus the Goose")
@@ -54,7 +54,7 @@ spec fn Session.is_free(self, order: Command) -> Bool {
 
 spec fn after_move(before: Hearing, move: Move) -> Hearing {
   var after = before
-  if after.minutes_left > 0 { _ = after.play(move) }
+  if after.minutes_left > 0 and not after.has_beadle_spoken { _ = after.play(move) }
   after
 }
 
