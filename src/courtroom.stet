@@ -1,8 +1,8 @@
-// Plays a move, and tells what is said in court and what comes of it.
+// Plays a move or the Beadle's turn, and tells what is said in court and what comes of it.
 import ./clerk
 import ./hearing { Hearing, Refusal }
 import ./page { Page }
-import ./record { Ground, Record }
+import ./record { Counsel, Ground, Record }
 import ./trial { Move }
 import ./verdict
 
@@ -13,6 +13,16 @@ const reactions_to_a_strike: List<Text> = [
   "Marjorie eats the page in question, which saves the clerk some trouble.",
   "The Beadle begins to say something, meets Marjorie's eye, and tucks in his ankles.",
 ]
+
+const reactions_to_the_beadle: List<Text> = [
+  "The Beadle permits himself a peppermint.",
+  "The Beadle bows to the gallery. Marjorie makes a note of where his ankles are.",
+]
+
+table title(counsel: Counsel) -> Str {
+  :advocate => "You"
+  :beadle   => "The Beadle"
+}
 
 table complaint(ground: Ground) -> Str {
   :hearsay   => "hearsay"
@@ -29,18 +39,43 @@ pub fn play(edit out: Page, edit hearing: Hearing, move: Move) {
     return
   }
 
-  match move {
-    :call(_) => write_entrance(edit out, hearing.record)
-    :ask(at) =>
-      write_answer(edit out, hearing, at, "How do you know that", hearing.testimony[at].answer)
-    :press(at) => {
-      follow_up = hearing.testimony[at].when_pressed else panic("only a sighting is pressed")
-      write_answer(edit out, hearing, at, "Where were you exactly, and when", follow_up.answer)
-    }
-    :object(at, ground) => write_ruling(edit out, hearing.record, at, ground, outcome == :upheld)
+  write_move(edit out, hearing, hearing.record, move, :advocate)
+  write_consequences(edit out, hearing, before, hearing.record)
+}
+
+pub fn hear_the_beadle(edit out: Page, edit hearing: Hearing) {
+  var before = copy hearing.record
+  steps = hearing.hear_the_beadle()
+  if steps.is_empty() {
+    speak(edit out, title(:beadle), "I have nothing to ask, ma'am, and nothing to object to.")
+    return
   }
 
-  write_consequences(edit out, before, hearing)
+  out.paragraph("The Beadle rises, and hooks his thumbs in his waistcoat. You may not reply.")
+  for step in steps {
+    write_move(edit out, hearing, step.record, step.move, :beadle)
+    write_consequences(edit out, hearing, before, step.record)
+    before = step.record
+  }
+
+  out.paragraph("The Beadle sits down, by stages.")
+}
+
+// Tells of a move that was heard, given the record as that move left it.
+fn write_move(edit out: Page, hearing: Hearing, record: Record, move: Move, counsel: Counsel) {
+  match move {
+    :call(_) => write_entrance(edit out, record)
+    :ask(at) => {
+      write_question(edit out, record, at, counsel, "How do you know that")
+      write_answer(edit out, record, at, hearing.testimony[at].answer)
+    }
+    :press(at) => {
+      follow_up = hearing.testimony[at].when_pressed else panic("only a sighting is pressed")
+      write_question(edit out, record, at, counsel, "Where were you exactly, and when")
+      write_answer(edit out, record, at, follow_up.answer)
+    }
+    :object(at, ground) => write_ruling(edit out, record, at, ground, counsel)
+  }
 }
 
 fn speak(edit out: Page, speaker: Str, words: Str) {
@@ -79,23 +114,31 @@ fn write_entrance(edit out: Page, record: Record) {
   clerk.write_entry(edit out, record, at)
 }
 
-fn write_answer(edit out: Page, hearing: Hearing, at: Size, question: Str, answer: Str) {
-  entry = hearing.record.entries[at]
-  witness = entry.statement.witness.title
-  speak(edit out, "You", "{question}, {witness}?")
-  speak(edit out, witness, answer)
-  out.paragraph("The clerk notes that {witness} {clerk.source_note(hearing.record, entry)}.")
+fn write_question(edit out: Page, record: Record, at: Size, counsel: Counsel, question: Str) {
+  // The player has just typed the number, unless it's the Beadle who asks.
+  preface = if counsel == :beadle { "Statement {at + 1}. " } else { "" }
+  witness = record.entries[at].statement.witness.title
+  speak(edit out, title(counsel), "{preface}{question}, {witness}?")
 }
 
-fn write_ruling(edit out: Page, record: Record, at: Size, ground: Ground, is_upheld: Bool) {
-  speak(edit out, "You", "Objection! Statement {at + 1} is {complaint(ground)}.")
-  if is_upheld {
-    speak(edit out, "Dame Honoria", "Upheld. {why_upheld(record, at, ground)} Strike it out.")
-    strikes = record.entries.count(entry => entry.strike is not none)
-    out.paragraph(reactions_to_a_strike[(strikes - 1) % reactions_to_a_strike.size])
-  } else {
+fn write_answer(edit out: Page, record: Record, at: Size, answer: Str) {
+  entry = record.entries[at]
+  witness = entry.statement.witness.title
+  speak(edit out, witness, answer)
+  out.paragraph("The clerk notes that {witness} {clerk.source_note(record, entry)}.")
+}
+
+fn write_ruling(edit out: Page, record: Record, at: Size, ground: Ground, counsel: Counsel) {
+  speak(edit out, title(counsel), "Objection! Statement {at + 1} is {complaint(ground)}.")
+  if record.entries[at].strike is none {
     speak(edit out, "Dame Honoria", "Overruled. {why_overruled(record, at, ground)}")
+    return
   }
+
+  speak(edit out, "Dame Honoria", "Upheld. {why_upheld(record, at, ground)} Strike it out.")
+  reactions = if counsel == :beadle { reactions_to_the_beadle } else { reactions_to_a_strike }
+  strikes = record.entries.count(entry => entry.strike?.objector == counsel)
+  out.paragraph(reactions[(strikes - 1) % reactions.size])
 }
 
 fn why_upheld(record: Record, at: Size, ground: Ground) -> Text {
@@ -140,8 +183,7 @@ fn why_overruled(record: Record, at: Size, ground: Ground) -> Text {
 }
 
 // Says what has toppled since `before`, and gives each tally that has moved.
-fn write_consequences(edit out: Page, before: Record, hearing: Hearing) {
-  after = hearing.record
+fn write_consequences(edit out: Page, hearing: Hearing, before: Record, after: Record) {
   for at, entry in after.entries[..before.entries.size] {
     if before.stands(at) and not after.stands(at) and entry.strike is none {
       earlier = entry.footing() else panic("only a statement with a footing topples")

@@ -141,11 +141,39 @@ test "in any trial, what's told of a move is what it did to the record" (
   }
 }
 
+test "in any trial, what's told of the Beadle's turn is what it did to the record" (
+  sketches: Sketches,
+  visitors: Visitors,
+) {
+  before = invented.played(sketches, visitors)
+  var out = Page(), hearing = copy before
+  hear_the_beadle(edit out, edit hearing)
+  text = unwrapped(out)
+
+  expect text.contains("nothing to ask") == (hearing.record == before.record)
+  expect not text.contains("Overruled.") and not text.contains("You:")
+  for at, earlier in before.record.entries {
+    entry = hearing.record.entries[at]
+    given = hearing.testimony[at]
+    witness = entry.statement.witness.title
+    asking = "Statement {at + 1}. How do you know that, {witness}?\" {witness}: \"{given.answer}\""
+    expect text.count(asking) == if entry.basis == earlier.basis { 0 } else { 1 }
+    expect text.contains("Statement {at + 1}. Where") == (entry.particulars != earlier.particulars)
+    expect text.contains("Objection! Statement {at + 1} is") == (entry.strike != earlier.strike)
+
+    has_toppled = entry.strike is none
+      and invented.surviving_origins(before)[at] is not none
+      and invented.surviving_origins(hearing)[at] is none
+    expect text.count("Down goes statement {at + 1},") == if has_toppled { 1 } else { 0 }
+  }
+}
+
 // All that the court says in these moves, and then reads back.
-fn proceedings(trial: Trial, moves: [Move]) -> List<Text> {
+fn proceedings(trial: Trial, moves: [Move], with_beadle: Bool = false) -> List<Text> {
   var out = Page(), hearing = Hearing(trial)
   for move in moves { play(edit out, edit hearing, move) }
   clerk.write_record(edit out, hearing)
+  if with_beadle { hear_the_beadle(edit out, edit hearing) }
   clerk.write_notes(edit out, hearing)
   judgment.write(edit out, hearing.record, trial.counts)
   out.lines
@@ -178,5 +206,6 @@ test "a trial goes just as if those who are never called had stayed at home" (
   trial = invented.script(sketches, visitors)
   moves = invented.moves(sketches, visitors)
   called = trial.waiting.filter(given => moves.has(:call(given.statement.witness)))
-  expect proceedings(trial, moves) == proceedings(Trial { ..trial, waiting: called }, moves)
+  expect proceedings(trial, moves, with_beadle: true)
+    == proceedings(Trial { ..trial, waiting: called }, moves, with_beadle: true)
 }

@@ -5,7 +5,8 @@ import ./verdict { Finding }
 import ./village { Villager }
 
 test "doing nothing loses every count" {
-  hearing = Hearing(trials[each(0..trials.size)])
+  var hearing = Hearing(trials[each(0..trials.size)])
+  if each(true, false) { _ = hearing.hear_the_beadle() }
   for count in 0..hearing.trial.counts.size {
     expect verdict.weigh(hearing.record, count).is_proved()
   }
@@ -14,6 +15,7 @@ test "doing nothing loses every count" {
 test "the scripted defense wins with time to spare, and each of its objections is upheld" {
   var hearing = Hearing(trials[each(0..trials.size)])
   for move in copy hearing.trial.defense { expect hearing.play(move) is :answered | :upheld }
+  _ = hearing.hear_the_beadle()
   expect hearing.clears_the_goose() and hearing.minutes_left > 0
 }
 
@@ -25,10 +27,11 @@ test "an advocate who first asks every possible question can still win, and has 
   }
 
   expect not hearing.clears_the_goose()
-  for move in hearing.trial.defense.filter(move => move is :object(_, _)) {
-    expect hearing.play(move) == :upheld
+  for move in hearing.trial.defense.filter(move => move is :object(_, _) | :call(_)) {
+    expect hearing.play(move) == if move is :call(_) { :answered } else { :upheld }
   }
 
+  _ = hearing.hear_the_beadle()
   expect hearing.clears_the_goose()
 }
 

@@ -45,7 +45,9 @@ test "the judgment comes by itself at teatime" with scenarios {
   with_game(() => {
     text = transcript(List.filled(9, "object 1 hearsay"[..]))
     expect text.count("Overruled.") == 8
-    expect text.contains("The hearing is over. JUDGMENT")
+    expect text.contains(
+      "The hearing is over. The Beadle: \"I have nothing to ask, ma'am, and nothing to object to.\" JUDGMENT"
+    )
   })
 }
 

@@ -58,21 +58,33 @@ spec fn after_move(before: Hearing, move: Move) -> Hearing {
   after
 }
 
+spec fn after_the_beadle(before: Hearing) -> Hearing {
+  var after = before
+  if not after.has_beadle_spoken { _ = after.hear_the_beadle() }
+  after
+}
+
 pub fn Session.respond(edit self, edit out: Page, line: Str) {
   spec order = understood(line)
   claim if order is none { self == old self }
   claim if order is some(given) and (old self).is_free(given) { self == old self }
 
-  // Every answer and strike in the record was there already, or is the one that this line asks for.
+  // Every answer and strike in the record was there already, or is the one that this line asks for,
+  // or is the Beadle's work on a statement for the goose, as this line ends the hearing.
   claim every at, entry in @hearing.record.entries {
     before = (old @hearing.record.entries).get(at)
-    (entry.basis is none or entry.basis == before?.basis or order == :move(:ask(at)))
+    is_his = old @phase == :sitting and @phase == :judged and entry.statement.side == :defending
+    (entry.basis is none or entry.basis == before?.basis or order == :move(:ask(at)) or is_his)
       and (entry.particulars is none
         or entry.particulars == before?.particulars
-        or order == :move(:press(at)))
+        or order == :move(:press(at))
+        or is_his)
       and (entry.strike is none
         or entry.strike == before?.strike
-        or (entry.strike is some(strike) and order == :move(:object(at, strike.ground))))
+        or (entry.strike is some(strike) and match strike.objector {
+          :advocate => order == :move(:object(at, strike.ground))
+          :beadle => is_his
+        }))
   }
 
   // Nobody comes in from outside unless this line calls them.
@@ -89,13 +101,17 @@ pub fn Session.respond(edit self, edit out: Page, line: Str) {
 
   // A move is made once, and ends the hearing only by using up the time.
   claim if order is some(:move(move)) and old @phase == :sitting {
-    @hearing == after_move(old @hearing, move)
-      and @phase == if @hearing.minutes_left > 0 { :sitting } else { :judged }
+    moved = after_move(old @hearing, move)
+    if moved.minutes_left > 0 {
+      @hearing == moved and @phase == :sitting
+    } else {
+      @hearing == after_the_beadle(moved) and @phase == :judged
+    }
   }
 
-  // Resting has the record judged as it stands.
+  // Resting has the record judged as the Beadle leaves it.
   claim if order == :rest and old @phase == :sitting {
-    @hearing == old @hearing and @phase == :judged
+    @hearing == after_the_beadle(old @hearing) and @phase == :judged
   }
 
   if line.is_blank() { return }
@@ -111,16 +127,17 @@ fn Session.obey(edit self, edit out: Page, order: Command) {
     :move(move) => {
       courtroom.play(edit out, edit @hearing, move)
       if @hearing.minutes_left == 0 {
+        out.paragraph("The urn is wheeled in. The hearing is over.")
         @phase = :judged
-        @write_ending(edit out, "The urn is wheeled in. The hearing is over.")
+        conclude(edit out, edit @hearing)
       }
     }
     :rest => {
-      @phase = :judged
-      @write_ending(
-        edit out,
-        "You sit down. Marjorie was on the chair, and the court waits while this is resolved.",
+      out.paragraph(
+        "You sit down. Marjorie was on the chair, and the court waits while this is resolved."
       )
+      @phase = :judged
+      conclude(edit out, edit @hearing)
     }
     :record => clerk.write_record(edit out, @hearing)
     :notes => clerk.write_notes(edit out, @hearing)
@@ -139,13 +156,13 @@ fn Session.obey(edit self, edit out: Page, order: Command) {
 
 fn Session.is_last(self) -> Bool { @position == docket.trials.size - 1 }
 
-fn Session.write_ending(self, edit out: Page, last_words: Str) {
-  out.paragraph(last_words)
-  judgment.write(edit out, @hearing.record, @hearing.trial.counts)
+fn conclude(edit out: Page, edit hearing: Hearing) {
+  courtroom.hear_the_beadle(edit out, edit hearing)
+  judgment.write(edit out, hearing.record, hearing.trial.counts)
   out.heading("Afterward")
   out.paragraph(
-    if @hearing.clears_the_goose() {
-      @hearing.trial.epilogue
+    if hearing.clears_the_goose() {
+      hearing.trial.epilogue
     } else {
       "Marjorie gives you a long look, first with one eye and then with the other. It could have been won."
     }
@@ -174,7 +191,13 @@ fn write_help(edit out: Page) {
   out.paragraph("""
     A count is proved if the sources against her outnumber those for her by two. Witnesses who are
     shown to be repeating one person are one source. When a statement is struck, all that is shown
-    to be built on it falls too. The magistrate knows only what you have brought out.
+    to be built on it falls too. The magistrate knows only what has been brought out.
+    """)
+  out.paragraph("""
+    You may call anyone who is waiting outside, and their statement is then like any other. When
+    you rest, or tea comes, the Beadle has his turn. He asks and presses those who speak for the
+    goose, and objects to them wherever a ground applies, using what either of you has brought out.
+    He leaves the village's witnesses alone. It takes none of your time, and you can't reply.
     """)
 
   out.gap()
@@ -186,7 +209,7 @@ fn write_help(edit out: Page) {
   out.item("  call NAME         ", "have their statement entered ({call_minutes} minutes)")
   out.item("  record, notes     ", "read the statements, or the answers so far")
   out.item("  hint              ", "consult your client")
-  out.item("  rest              ", "stop there, and hear the judgment")
+  out.item("  rest              ", "stop there, and hear the Beadle and the judgment")
   out.item("  again, next       ", "start this trial over, or go on to the next")
   out.item("  help, quit        ", "read this again, or leave")
 

@@ -225,6 +225,7 @@ pub fn script() -> Trial {
     :ask(doctor),
     :ask(larch),
     :object(pell, :hearsay),
+    :call(:brother),
   ]
   trial
 }
