@@ -5,7 +5,7 @@ import ./trial { Move }
 // Returns none when it's time for him to sit down. Every question comes before any objection.
 pub fn next_move(record: Record) -> Move? { next_question(record) else next_objection(record) }
 
-fn stands_for_the_goose(record: Record, at: Size) -> Bool {
+pub fn stands_for_the_goose(record: Record, at: Size) -> Bool {
   record.entries[at].statement.side == :defending and record.stands(at)
 }
 

@@ -1,4 +1,5 @@
 // What the clerk reads back: the state of the record, who is waiting, and the answers given so far.
+import ./beadle
 import ./hearing { Hearing }
 import ./page { Page }
 import ./record { Entry, Record, Statement }
@@ -12,7 +13,7 @@ pub fn write_record(edit out: Page, hearing: Hearing) {
       if entry.statement.count == position { write_entry(edit out, hearing.record, at) }
     }
 
-    out.paragraph(tally(position, verdict.weigh(hearing.record, position)))
+    out.paragraph(tally(position, verdict.weigh(hearing.record, position), should_warn(hearing)))
   }
 }
 
@@ -20,7 +21,30 @@ pub fn write_entry(edit out: Page, record: Record, at: Size) {
   out.item(label(at), summary(record, at))
 }
 
-pub fn tally(count: Size, finding: Finding) -> Text {
+// This doesn't ask whether the Beadle will find anything, since a warning would then give it away.
+pub fn should_warn(hearing: Hearing) -> Bool {
+  claim result
+    == (not hearing.has_beadle_spoken and any at, entry in hearing.record.entries {
+      entry.statement.side == :defending and hearing.record.survives(at)
+    })
+
+  if hearing.has_beadle_spoken { return false }
+  for at in 0..hearing.record.entries.size {
+    if beadle.stands_for_the_goose(hearing.record, at) { return true }
+  }
+
+  false
+}
+
+pub fn tally(count: Size, finding: Finding, with_warning: Bool) -> Text {
+  claim result
+    == standing(count, finding) + if with_warning { " The Beadle is yet to speak." } else { "" }
+
+  text = standing(count, finding)
+  if with_warning { text + " The Beadle is yet to speak." } else { text }
+}
+
+pub fn standing(count: Size, finding: Finding) -> Text {
   claim if finding.is_proved() { result.ends_with("She would be convicted.") }
   claim if not finding.is_proved() { result.ends_with("She would be cleared.") }
 

@@ -83,8 +83,11 @@ fn expected_line(hearing: Hearing, at: Size) -> Text {
 test "in any trial, the record lists each statement under its count, with its side and its fate" (
   sketches: Sketches,
   visitors: Visitors,
+  is_over: Bool,
 ) {
-  hearing = invented.played(sketches, visitors)
+  var hearing = invented.played(sketches, visitors)
+  if is_over { _ = hearing.hear_the_beadle() }
+
   var expected = List<Text>()
   for position, count in hearing.trial.counts {
     expected.push("COUNT {position + 1}: that {count.allegation}.")
@@ -100,6 +103,9 @@ test "in any trial, the record lists each statement under its count, with its si
     expected.push(
       if against >= in_favor + 2 { "She would be convicted." } else { "She would be cleared." }
     )
+    if not is_over and invented.has_a_defender(hearing) {
+      expected.push("The Beadle is yet to speak.")
+    }
   }
 
   var out = Page()

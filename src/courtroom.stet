@@ -194,7 +194,9 @@ fn write_consequences(edit out: Page, hearing: Hearing, before: Record, after: R
   }
 
   for count in 0..hearing.trial.counts.size {
-    tally = clerk.tally(count, verdict.weigh(after, count))
-    if tally != clerk.tally(count, verdict.weigh(before, count)) { out.paragraph(tally) }
+    finding = verdict.weigh(after, count)
+    if clerk.standing(count, finding) != clerk.standing(count, verdict.weigh(before, count)) {
+      out.paragraph(clerk.tally(count, finding, clerk.should_warn(hearing)))
+    }
   }
 }

@@ -136,7 +136,10 @@ test "in any trial, what's told of a move is what it did to the record" (
         side => invented.accounts(before, count, side).size
           != invented.accounts(hearing, count, side).size
       )
-      expect text.contains(clerk.tally(count, verdict.weigh(hearing.record, count))) == has_moved
+      standing = clerk.standing(count, verdict.weigh(hearing.record, count))
+      expect text.contains(standing) == has_moved
+      expect text.contains("{standing} The Beadle is yet to speak.")
+        == (has_moved and invented.has_a_defender(hearing))
     }
   }
 }
@@ -152,6 +155,7 @@ test "in any trial, what's told of the Beadle's turn is what it did to the recor
 
   expect text.contains("nothing to ask") == (hearing.record == before.record)
   expect not text.contains("Overruled.") and not text.contains("You:")
+  expect not text.contains("yet to speak")
   for at, earlier in before.record.entries {
     entry = hearing.record.entries[at]
     given = hearing.testimony[at]

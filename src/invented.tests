@@ -158,3 +158,7 @@ pub fn accounts(hearing: Hearing, count: Size, side: Side) -> Map<Villager, List
 
   by_source
 }
+
+pub fn has_a_defender(hearing: Hearing) -> Bool {
+  [0, 1].any(count => not accounts(hearing, count, :defending).is_empty())
+}

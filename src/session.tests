@@ -321,3 +321,15 @@ test "at Lady Day nobody waits, and the Beadle has nothing to ask" {
   reply = game.say("a 3, a 4, a 2, p 2, o 2 b, a 5, o 5 g, a 6, o 6 h, rest")
   expect beadle_says(reply) == ["I have nothing to ask"] and reply.contains("NOT GUILTY")
 }
+
+test "the tally warns of the Beadle until he has spoken, and never at Lady Day" {
+  var game = open_at(midsummer)
+  expect game.say("call wilf").contains("2 for her. She would be convicted. The Beadle is yet to")
+  expect not game.say("rest").contains("yet to speak")
+  expect not game.say("record").contains("yet to speak")
+
+  game = open_at(lady_day)
+  for line in "a 3, a 4, a 2, p 2, o 2 b, a 5, o 5 g, a 6, o 6 h, rest".split(',') {
+    expect not game.say(line).contains("yet to speak") and not game.say("r").contains("Beadle")
+  }
+}
