@@ -4,12 +4,39 @@ import ./trial { Move }
 
 // The first move of the scripted defense that's still open to the advocate.
 fn suggestion(hearing: Hearing) -> Move? {
-  hearing.trial.defense.first_where(move => hearing.refusal(move) is none)
+  moves = hearing.trial.defense.filter_map(move => renumbered(hearing, move))
+  moves.first_where(move => hearing.refusal(move) is none)
 }
 
-// True if doing as she suggests from here on clears her before tea.
+fn renumbered(hearing: Hearing, move: Move) -> Move? {
+  match move {
+    :ask(planned) => :ask(try position_now(hearing, planned))
+    :press(planned) => :press(try position_now(hearing, planned))
+    :object(planned, ground) => :object(try position_now(hearing, planned), ground)
+    :call(_) => move
+  }
+}
+
+// The advocate may have called other witnesses than the script does, or in another order. Returns
+// none for the statement of somebody who is still outside.
+fn position_now(hearing: Hearing, planned: Size) -> Size? {
+  openings = hearing.trial.testimony.size
+  if planned < openings { return planned }
+
+  calls = hearing.trial.defense.filter(move => move is :call(_))
+  :call(witness) = calls[planned - openings] else panic("only calls were kept")
+  hearing.find_called(witness)
+}
+
+// True if she would be cleared were the hearing to end now.
+fn survives_the_beadle(take hearing: Hearing) -> Bool {
+  _ = hearing.hear_the_beadle()
+  hearing.clears_the_goose()
+}
+
+// True if doing as she suggests from here on wins in time.
 fn can_win_her_way(take hearing: Hearing) -> Bool {
-  while not hearing.clears_the_goose() {
+  while not survives_the_beadle(copy hearing) {
     if hearing.minutes_left == 0 { return false }
     move = suggestion(hearing) else return false
     _ = hearing.play(move)
@@ -19,12 +46,12 @@ fn can_win_her_way(take hearing: Hearing) -> Bool {
 }
 
 pub fn consult(hearing: Hearing) -> Text {
-  if hearing.clears_the_goose() {
+  if survives_the_beadle(hearing) {
     return "Marjorie is already standing by the door. You can rest your case."
   }
 
   move = suggestion(hearing)
-    else return "Marjorie puts her head under her wing. She was counting on a statement that has gone. Find another way, or type again to start over."
+    else return "Marjorie puts her head under her wing. She was counting on a statement that has gone, or soon will. Find another way, or type again to start over."
 
   advice = gesture(hearing, move)
   if can_win_her_way(hearing) { return advice }

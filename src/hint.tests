@@ -1,5 +1,6 @@
 import ./docket
-import ./helpers { lady_day_after }
+import ./helpers { lady_day_after, midsummer_after }
+import ./invented { Sketch, Visitor }
 import ./record { Ground }
 import ./trial { Trial }
 
@@ -31,15 +32,44 @@ test "she says so at once, and not only after the court would have risen" {
   expect consult(hearing).contains("start over")
 }
 
-// Each detour asks about a statement, and then may try one ground on it.
+test "she doesn't count on a statement that the Beadle will have struck" {
+  defense = docket.trials[1].defense
+  hearing = midsummer_after(defense[..defense.size - 1])
+  expect hearing.clears_the_goose()
+  expect consult(hearing)
+    == "Marjorie goes and honks under the door. She would like you to call Wilf."
+}
+
+test "she goes by the number that a called witness really has" {
+  visitors = [0, 1].map(witness => Visitor {
+    sketch: Sketch { witness, count: 0, side: :defending, knowledge: :guessed, treatment: :ignore },
+    is_called: false,
+  })
+
+  var trial = invented.script([], visitors)
+  trial.defense = [:call(:baker), :ask(0), :object(0, :guesswork)]
+  var hearing = Hearing(trial)
+  expect hearing.play(:call(:postmistress)) == :answered
+  expect suggestion(hearing) == :call(:baker) and hearing.play(:call(:baker)) == :answered
+  expect suggestion(hearing) == :ask(1) and hearing.play(:ask(1)) == :answered
+  expect suggestion(hearing) == :object(1, :guesswork)
+}
+
+// Each detour may call somebody. Then it asks about a statement, and may press it and try a ground.
 test "whatever was done before, she warns exactly when doing as she says would lose" (
   which: u8,
-  detours: List<(u8, Ground?)>,
+  detours: List<(u8?, u8, Bool, Ground?)>,
 ) {
   var hearing = Hearing(docket.trials[Int(which) % docket.trials.size])
-  for (number, objection) in detours {
+  for (visitor, number, presses, objection) in detours {
+    waiting = hearing.still_waiting()
+    if hearing.minutes_left > 0 and visitor is some(choice) and not waiting.is_empty() {
+      _ = hearing.play(:call(waiting[Int(choice) % waiting.size].witness))
+    }
+
     at = Int(number) % hearing.record.entries.size
     if hearing.minutes_left > 0 { _ = hearing.play(:ask(at)) }
+    if hearing.minutes_left > 0 and presses { _ = hearing.play(:press(at)) }
     if hearing.minutes_left > 0 and objection is some(ground) {
       _ = hearing.play(:object(at, ground))
     }
@@ -47,12 +77,18 @@ test "whatever was done before, she warns exactly when doing as she says would l
 
   var hints = List<Text>()
   while hearing.minutes_left > 0 {
-    hints.push(consult(hearing))
-    if hearing.clears_the_goose() { break }
+    hint = consult(hearing)
+    hints.push(hint)
+    var rested = copy hearing
+    _ = rested.hear_the_beadle()
+    expect hint.contains("You can rest") == rested.clears_the_goose()
+    if rested.clears_the_goose() { break }
+
     move = suggestion(hearing) else break
     expect hearing.play(move) is :answered | :upheld
   }
 
+  _ = hearing.hear_the_beadle()
   for hint in hints {
     expect hint.contains("start over") == not hearing.clears_the_goose()
   }

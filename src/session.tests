@@ -243,7 +243,7 @@ const turn_after_wilf: List<Text> = [
 test "the Beadle has Posy's hearsay struck, and the judgment goes by what he leaves" {
   var game = open_at(midsummer)
   expect game.say(old_defense).contains("Count 2: 2 sources against her, 1 for her.")
-  expect game.hearing.minutes_left == 9
+  expect game.hearing.minutes_left == 9 and not game.say("hint").contains("You can rest")
 
   reply = game.say("rest")
   expect beadle_says(reply)

@@ -33,8 +33,9 @@ pub data Trial {
   counts: List<Count>,
   testimony: List<Testimony> = [],  // The opening statements.
   waiting: List<Testimony> = [],    // What those outside would say for the goose.
-  defense: List<Move> = [],         // One way to clear the goose of every count.
-  epilogue: Text,                   // What really happened, which is told after an acquittal.
+  // One way to clear the goose of every count. Its own calls decide how statements are numbered.
+  defense: List<Move> = [],
+  epilogue: Text,  // What really happened, which is told after an acquittal.
 }
   where (every at, given in testimony { given.fits(at, counts.size) }) and every given in waiting {
     given.fits(testimony.size, counts.size) and given.statement.side == :defending
