@@ -1,6 +1,7 @@
 // What has to be true of every trial's script.
 import ./hearing { Hearing }
 import ./record { Ground }
+import ./trial { Testimony, Trial }
 import ./verdict { Finding }
 import ./village { Villager }
 
@@ -35,9 +36,11 @@ test "an advocate who first asks every possible question can still win, and has 
   expect hearing.clears_the_goose()
 }
 
+fn everyone(trial: Trial) -> List<Testimony> { trial.testimony + trial.waiting }
+
 // Otherwise a ruling could rest on a witness who has been thrown out, or whom nobody can press.
 test "whoever spoils another's view is a sound eyewitness" {
-  testimony = trials[each(0..trials.size)].testimony
+  testimony = everyone(trials[each(0..trials.size)])
   sightings = testimony.filter_map(given => given.when_pressed?.particulars)
   for sighting in sightings {
     obstacle = sighting.obstacle else continue
@@ -76,7 +79,7 @@ fn calling_name(person: Villager) -> Text {
 }
 
 test "an answer names the person whom it's traced to, and nobody else" {
-  testimony = trials[each(0..trials.size)].testimony
+  testimony = everyone(trials[each(0..trials.size)])
   given = testimony[each(0..testimony.size)]
   traced_to: List<Villager> = match given.basis {
     :repeated(earlier) | :reasoned(earlier) => [testimony[earlier].statement.witness]
@@ -90,17 +93,44 @@ test "an answer names the person whom it's traced to, and nobody else" {
 
 // Otherwise the repeater wouldn't topple with the teller's statement.
 test "a rumor's teller isn't in court" {
-  testimony = trials[each(0..trials.size)].testimony
-  for given in testimony {
-    expect not testimony.any(other => given.basis == :rumor(other.statement.witness))
+  trial = trials[each(0..trials.size)]
+  for given in everyone(trial) {
+    expect not trial.testimony.any(other => given.basis == :rumor(other.statement.witness))
   }
+}
+
+// For the same reason, a teller who can be called must be one who can't be struck.
+test "a waiting witness whom somebody repeats is a sound eyewitness" {
+  trial = trials[each(0..trials.size)]
+  testimony = everyone(trial)
+  for teller in trial.waiting {
+    if not testimony.any(given => given.basis == :rumor(teller.statement.witness)) { continue }
+    sighting = teller.when_pressed?.particulars else panic("the teller isn't an eyewitness")
+    expect sighting.other_day is none
+    expect not testimony.any(
+      other => other.when_pressed?.particulars.obstacle?.place == sighting.place
+    )
+  }
+}
+
+test "each waiting witness has one statement, and isn't in court already" {
+  trial = trials[each(0..trials.size)]
+  for given in trial.waiting {
+    expect everyone(trial).count(other => other.statement.witness == given.statement.witness) == 1
+  }
+}
+
+test "nobody waits at Lady Day or Michaelmas, and Wilf waits at Midsummer with no obstacle" {
+  expect trials[0].waiting == [] and trials[2].waiting == []
+  expect trials[1].waiting.map(given => given.statement.witness) == [:brother]
+  expect trials[1].waiting[0].when_pressed is some(more) and more.particulars.obstacle is none
 }
 
 // Of "the deckchair by the rectory wall", this is "rectory wall".
 fn landmark(place: Str) -> Text { place.split_text("the ").last() else place }
 
 test "a pressed witness mentions their own place, and any place whose view they spoil" {
-  for given in trials[each(0..trials.size)].testimony {
+  for given in everyone(trials[each(0..trials.size)]) {
     follow_up = given.when_pressed else continue
     said = follow_up.answer.replace("\n", " ").lower_ascii()
     expect said.contains(landmark(follow_up.particulars.place))
@@ -117,7 +147,7 @@ const seasonal_clues: List<(Text, Text)> = [
 ]
 
 test "a sighting is from another day exactly when the witness lets that day slip" {
-  for given in trials[each(0..trials.size)].testimony {
+  for given in everyone(trials[each(0..trials.size)]) {
     follow_up = given.when_pressed else continue
     said = follow_up.answer.replace("\n", " ")
     slip = seasonal_clues.first_where(((clue, _)) => said.contains(clue))
