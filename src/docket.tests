@@ -20,8 +20,10 @@ test "the scripted defense wins with time to spare, and each of its objections i
   expect hearing.clears_the_goose() and hearing.minutes_left > 0
 }
 
-test "an advocate who first asks every possible question can still win, and has to object" {
-  var hearing = Hearing(trials[each(0..trials.size)])
+const christmas_position = 3
+
+test "before Christmas, an advocate who first asks everything can still win, and has to object" {
+  var hearing = Hearing(trials[each(0..christmas_position)])
   for at in 0..hearing.record.entries.size {
     expect hearing.play(:ask(at)) == :answered
     expect hearing.play(:press(at)) is :answered | :refused(:not_an_eyewitness)
@@ -144,6 +146,7 @@ test "a pressed witness mentions their own place, and any place whose view they 
 const seasonal_clues: List<(Text, Text)> = [
   ("carol singers", "at Christmas"),
   ("Daffodils", "at Easter"),
+  ("maypole", "on May Day"),
 ]
 
 test "a sighting is from another day exactly when the witness lets that day slip" {
@@ -167,6 +170,11 @@ test "once everyone has been asked, each count has the sources that their answer
       Finding { accusers: [:carrier, :colonel], defenders: [] },
       Finding { accusers: [:baker, :doctor, :thatcher, :teacher], defenders: [] },
       Finding { accusers: [:constable, :innkeeper, :vicar, :laundress], defenders: [:child] },
+    ],
+    [
+      Finding { accusers: [:baker, :colonel, :laundress, :postmistress], defenders: [] },
+      Finding { accusers: [:brother, :teacher, :vicar, :innkeeper], defenders: [] },
+      Finding { accusers: [:colonel, :constable], defenders: [:child] },
     ],
   ]
 

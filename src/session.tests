@@ -1,7 +1,7 @@
 import ./trial { Move }
 import ./village { Villager }
 
-type Number = Int where 0 <= it <= 15
+type Number = Int where 0 <= it <= 19
 
 type Step =
   | ask(Number)
@@ -66,7 +66,7 @@ test "every objection to every fully questioned statement is ruled on as scripte
   }
 
   // Each statement's one good ground, by its first letter, as read from the witnesses' answers.
-  answer_key = ["-bhhgh", "-bh-sh--hgh", "hhh-g--bhs----"][which]
+  answer_key = ["-bhhgh", "-bh-sh--hgh", "hhh-g--bhs----", "-h---hh----ghg"][which]
   expect answer_key.size == size
   for at in 0..size {
     for ground in Ground.all {
@@ -194,6 +194,7 @@ fn Session.say(edit self, lines: Str) -> Text {
 const lady_day = 0
 const midsummer = 1
 const michaelmas = 2
+const christmas = 3
 
 test "Wilf waits at Midsummer, and can be called once in each hearing" {
   var game = open_at(midsummer)
@@ -332,4 +333,11 @@ test "the tally warns of the Beadle until he has spoken, and never at Lady Day" 
   for line in "a 3, a 4, a 2, p 2, o 2 b, a 5, o 5 g, a 6, o 6 h, rest".split(',') {
     expect not game.say(line).contains("yet to speak") and not game.say("r").contains("Beadle")
   }
+}
+
+test "Christmas follows Michaelmas, is the last trial, and is lost by resting at once" {
+  var game = open_at(michaelmas)
+  expect game.say("next").starts_with("CHRISTMAS") and game.position == christmas
+  expect game.say("next").starts_with("That is all the charges there are.")
+  expect game.say("rest").contains("GUILTY on 3 of the 3 counts")
 }

@@ -1,4 +1,4 @@
-// In the last trial, statements are built on those of other counts. The goose's alibi rests on
+// In the third trial, statements are built on those of other counts. The goose's alibi rests on
 // hearsay against her, which the advocate has to keep, and one obstacle is in nobody's way.
 import ../record { Obstacle, Particulars, Statement }
 import ../trial { Count, FollowUp, Testimony, Trial }
