@@ -184,3 +184,74 @@ test "once everyone has been asked, each count has the sources that their answer
   expect List.filled_by(trials[which].counts.size, count => verdict.weigh(hearing.record, count))
     == answer_key[which]
 }
+
+// Positions in the Christmas trial.
+const baker = 0
+const larch = 7
+const pudding = 1
+
+// Christmas with no clock, once these witnesses have been called and all but `spared` questioned.
+fn christmas_with(called: [Villager], spared: Size? = none) -> Hearing {
+  var hearing = Hearing(Trial { ..trials[christmas_position], minutes: 1000 })
+  for witness in called { expect hearing.play(:call(witness)) == :answered }
+  for at in 0..hearing.record.entries.size {
+    expect hearing.play(:ask(at)) == :answered
+    if at != spared { _ = hearing.play(:press(at)) }
+  }
+
+  hearing
+}
+
+const in_the_porch: List<Villager> = [:carrier, :doctor, :thatcher, :peddler]
+
+test "at Christmas four people wait, and there isn't time to call them and ask everything" {
+  trial = trials[christmas_position]
+  expect trial.testimony.size >= 12
+  expect trial.waiting.map(given => given.statement.witness) == in_the_porch
+
+  // The last move would be a question, which may be begun in the last minute but no later.
+  expect 1000 - christmas_with(in_the_porch).minutes_left > trial.minutes
+}
+
+// Bringing out more never takes a ground away, so no other play can strike more accusers.
+test "however long it took, Christmas can't be won without Dr Fenn, or once Miss Larch is pressed" {
+  var hearing = christmas_with(
+    each(List<Villager>(), in_the_porch.filter(person => person != :doctor), in_the_porch)
+  )
+  for at, given in copy hearing.testimony {
+    if given.statement.side == :defending { continue }
+    for ground in Ground.all { _ = hearing.play(:object(at, ground)) }
+  }
+
+  _ = hearing.hear_the_beadle()
+  expect verdict.weigh(hearing.record, pudding)
+    == Finding { accusers: [:teacher, :vicar], defenders: [] }
+  expect hearing.trial.testimony.all(
+    given => given.statement.count != pudding or given.statement.side == :accusing
+  )
+}
+
+test "only Jem Dray can blind the baker" {
+  witness = each(in_the_porch)
+  var hearing = christmas_with([witness])
+  expect hearing.play(:object(baker, :blind))
+    == if witness == :carrier { :upheld } else { :overruled }
+}
+
+test "Old Nat never survives the Beadle, and Dr Fenn does unless Miss Larch is pressed" {
+  is_pressed = each(true, false)
+  var hearing = christmas_with(in_the_porch, spared: if is_pressed { none } else { larch })
+  _ = hearing.hear_the_beadle()
+
+  // In the order that they were called, as read from their answers.
+  answer_key: List<Ground?> = [none, if is_pressed { :blind } else { none }, :stale, none]
+  called = hearing.record.entries[hearing.trial.testimony.size..]
+  expect called.map(entry => entry.strike?.ground) == answer_key
+}
+
+test "the warning about Miss Larch comes before she can be pressed" {
+  trial = trials[christmas_position]
+  expect trial.scene.contains("windows")
+    and trial.testimony[larch].statement.words.contains("windows")
+  expect trial.testimony[larch].answer.contains("The Beadle particularly hopes")
+}

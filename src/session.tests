@@ -341,3 +341,50 @@ test "Christmas follows Michaelmas, is the last trial, and is lost by resting at
   expect game.say("next").starts_with("That is all the charges there are.")
   expect game.say("rest").contains("GUILTY on 3 of the 3 counts")
 }
+
+// The line that Marjorie's hint asks for. She doesn't name a ground, so this tries each on a copy.
+fn Session.hinted_line(self) -> Text {
+  var scratch = copy self
+  advice = scratch.say("hint")
+  expect not advice.contains("start over")
+  if advice.contains("You can rest") { return "rest" }
+  if advice.cut_text("to call ").1 is some(name) { return "call {name.cut('.').0}" }
+
+  tail = advice.cut_text("statement ").1 else panic("the hint names no statement")
+  number = tail.split_in(ascii_set(" .,")).first() else panic("the hint has no number")
+  if advice.contains("stares") { return "ask {number}" }
+  if advice.contains("lowers her neck") { return "press {number}" }
+  for ground in Ground.all {
+    scratch = copy self
+    line = "object {number} {ground.name}"
+    if scratch.say(line).contains("Upheld.") { return line }
+  }
+
+  panic("no ground applies")
+}
+
+test "the hints win Christmas, and the same moves lose with one question too many" {
+  var game = open_at(christmas), lines = List<Text>(), won = ""
+  while game.phase == :sitting {
+    line = game.hinted_line()
+    won = game.say(line)
+    lines.push(line)
+  }
+
+  expect lines.pop() == "rest" and lines.has("call Fenn")
+  expect won.contains("NOT GUILTY") and won.contains("get down from the table")
+  expect not won.contains("could not see")
+
+  lines.insert(each(0..=lines.size), "ask 8, press 8")
+  _ = game.say("again, {lines.join(",")}")
+  expect game.phase == :sitting and game.say("hint").contains("start over")
+
+  lost = game.say("rest")
+  expect beadle_says(lost)
+    .has("Objection! Statement 16 is the word of a witness who could not see.")
+  expect lost.contains("Dr Fenn was looking from the surgery window, and Miss Larch has told us")
+  expect lost.contains(
+    "On the Beadle's objection, I have struck out statements 14 (guesswork) and 16 (blind)."
+  )
+  expect lost.contains("GUILTY on 1 of the 3 counts. She will return the sixpence")
+}
