@@ -216,12 +216,52 @@ fn Hearing.hear(edit self, move: Move, counsel: Counsel) -> Outcome {
 // One of the Beadle's moves, and the record as it left it.
 pub data Step { move: Move, record: Record }
 
+// Each of the Beadle's moves fills one of these in, so his turn comes to an end.
+spec fn blanks(entry: Entry) -> Int {
+  [entry.basis is none, entry.particulars is none, entry.strike is none].count(is_blank => is_blank)
+}
+
 // Ends the hearing with the Beadle's turn, and returns what he did.
 pub fn Hearing.hear_the_beadle(edit self) -> List<Step> {
   require not @has_beadle_spoken
+  claim terminates
+  claim self == Hearing { ..old self, record: @record, has_beadle_spoken: true }
+  claim (old @record).leads_to(@record)
+
+  // He leaves alone the village's statements, and any that were out already.
+  claim every at, before in old @record.entries {
+    beadle.is_hers(old @record, at) or @record.entries[at] == before
+  }
+
+  // Every new strike is put down to him, and its ground applies.
+  claim every at, entry in @record.entries {
+    entry.strike == (old @record).entries[at].strike
+      or (entry.strike is some(strike)
+        and strike.objector == :beadle
+        and @record.ground_applies(entry, strike.ground))
+  }
+
+  // Whatever still stands for the goose has been fully questioned, and is open to no objection.
+  claim beadle.has_nothing_to_ask(@record) and beadle.has_no_objection(@record)
 
   var steps = List<Step>()
   while beadle.next_move(@record) is some(move) {
+    invariant self == Hearing { ..old self, record: @record }
+    invariant (old @record).leads_to(@record)
+    invariant every at, before in old @record.entries {
+      beadle.is_hers(old @record, at) or @record.entries[at] == before
+    }
+
+    invariant every at, entry in @record.entries {
+      entry.strike == (old @record).entries[at].strike
+        or (entry.strike is some(strike)
+          and strike.objector == :beadle
+          and @record.ground_applies(entry, strike.ground))
+    }
+
+    decreases @record.entries.sum(entry => blanks(entry))
+
+    proof if move.target() is some(at) { record.what_is_out_stays_out(old @record, @record, at) }
     _ = @hear(move, :beadle)
     steps.push(Step { move, record: @record })
   }

@@ -195,9 +195,15 @@ fn Record.upholds(self, entry: Entry, ground: Ground) -> Bool {
   }
 }
 
-// Returns the first ground on which an objection to this entry would be upheld.
-pub fn Record.find_ground(self, entry: Entry) -> Ground? {
-  Ground.all.first_where(ground => @upholds(entry, ground))
+// Returns the first ground on which an objection to this statement would be upheld.
+pub fn Record.find_ground(self, at: Size) -> Ground? {
+  require at < @entries.size
+  claim if result is some(ground) { @ground_applies(@entries[at], ground) }
+  claim if result is none {
+    every ground: Ground { not @ground_applies(@entries[at], ground) }
+  }
+
+  Ground.all.first_where(ground => @upholds(@entries[at], ground))
 }
 
 // Rules on an objection, and returns true if it's upheld. Only this can strike a statement.
