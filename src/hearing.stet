@@ -190,8 +190,10 @@ pub fn Hearing.play(edit self, move: Move) -> Outcome {
   @hear(move, :advocate)
 }
 
-// The law is the same whoever makes the move, which has to be one that isn't refused.
+// The law is the same whoever makes the move.
 fn Hearing.hear(edit self, move: Move, counsel: Counsel) -> Outcome {
+  proved require can_be_heard(self, move)
+
   match move {
     :call(witness) => {
       given = @trial.waiting[@find_waiting(witness) else panic("only a waiting witness is called")]
@@ -218,13 +220,16 @@ pub data Step { move: Move, record: Record }
 
 // Each of the Beadle's moves fills one of these in, so his turn comes to an end.
 spec fn blanks(entry: Entry) -> Int {
-  [entry.basis is none, entry.particulars is none, entry.strike is none].count(is_blank => is_blank)
+  (if entry.basis is none { 1 } else { 0 })
+    + (if entry.particulars is none { 1 } else { 0 })
+    + (if entry.strike is none { 1 } else { 0 })
 }
 
 // Ends the hearing with the Beadle's turn, and returns what he did.
 pub fn Hearing.hear_the_beadle(edit self) -> List<Step> {
   require not @has_beadle_spoken
   claim terminates
+  claim never panics except ["deep recursion"]
   claim self == Hearing { ..old self, record: @record, has_beadle_spoken: true }
   claim (old @record).leads_to(@record)
 
@@ -262,12 +267,51 @@ pub fn Hearing.hear_the_beadle(edit self) -> List<Step> {
     decreases @record.entries.sum(entry => blanks(entry))
 
     proof if move.target() is some(at) { record.what_is_out_stays_out(old @record, @record, at) }
+    spec earlier = @record.entries
     _ = @hear(move, :beadle)
+
+    // The move changed one entry, and filled in one of its blanks.
+    prove if move.target() is some(at) {
+      @record.entries == earlier.with_item_at(at, @record.entries[at])
+        and blanks(@record.entries[at]) < blanks(earlier[at])
+    }
+
     steps.push(Step { move, record: @record })
   }
 
   @has_beadle_spoken = true
   steps
+}
+
+pub spec fn after_the_beadle(before: Hearing) -> Hearing {
+  var after = before
+  if not after.has_beadle_spoken { _ = after.hear_the_beadle() }
+  after
+}
+
+// True if two hearings differ only in who is waiting, and in what they would say.
+spec fn are_alike_inside(one: Hearing, other: Hearing) -> Bool {
+  one.testimony == other.testimony
+    and one.record == other.record
+    and one.minutes_left == other.minutes_left
+    and one.has_beadle_spoken == other.has_beadle_spoken
+}
+
+// Only claims call this. It isn't a spec function, since one can't assume that `play` returns.
+fn played(before: Hearing, move: Move) -> (Outcome, Hearing) {
+  require before.minutes_left > 0 and not before.has_beadle_spoken
+
+  var after = before
+  outcome = after.play(move)
+  (outcome, after)
+}
+
+// Tallies and verdicts are worked out from the record, so they can't differ either.
+pub proof fn those_outside_have_no_effect(one: Hearing, other: Hearing, move: Move) {
+  require are_alike_inside(one, other) and move is not :call(_)
+  require one.minutes_left > 0 and not one.has_beadle_spoken
+  claim played(one, move).0 == played(other, move).0
+  claim are_alike_inside(played(one, move).1, played(other, move).1)
 }
 
 // True if the record, as it stands, proves none of the counts.

@@ -1,5 +1,5 @@
 // The goose has a view on how her defense should be run, but no words for it.
-import ./hearing { Hearing }
+import ./hearing { Hearing, after_the_beadle }
 import ./trial { Move }
 
 // The first move of the scripted defense that's still open to the advocate.
@@ -45,10 +45,13 @@ fn can_win_her_way(take hearing: Hearing) -> Bool {
   true
 }
 
+const ready_to_rest = "Marjorie is already standing by the door. You can rest your case."
+
 pub fn consult(hearing: Hearing) -> Text {
-  if survives_the_beadle(hearing) {
-    return "Marjorie is already standing by the door. You can rest your case."
-  }
+  require not hearing.has_beadle_spoken
+  claim (result == ready_to_rest) == after_the_beadle(hearing).clears_the_goose()
+
+  if survives_the_beadle(hearing) { return ready_to_rest }
 
   move = suggestion(hearing)
     else return "Marjorie puts her head under her wing. She was counting on a statement that has gone, or soon will. Find another way, or type again to start over."

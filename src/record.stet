@@ -208,7 +208,8 @@ pub fn Record.find_ground(self, at: Size) -> Ground? {
 
 // Rules on an objection, and returns true if it's upheld. Only this can strike a statement.
 pub fn Record.object(edit self, at: Size, ground: Ground, objector: Counsel) -> Bool {
-  require at < @entries.size and @stands(at)
+  require at < @entries.size
+  proved require @stands(at)
   claim result == (old self).ground_applies(old @entries[at], ground)
   claim @changes_only(old self, at) and (old self).leads_to(self)
   claim if result {

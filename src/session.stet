@@ -3,7 +3,9 @@ import ./clerk
 import ./command { Command }
 import ./courtroom
 import ./docket
-import ./hearing { Hearing, call_minutes, can_be_heard, objection_minutes, question_minutes }
+import ./hearing {
+  Hearing, after_the_beadle, call_minutes, can_be_heard, objection_minutes, question_minutes,
+}
 import ./hint
 import ./judgment
 import ./page { Page }
@@ -55,12 +57,6 @@ spec fn Session.is_free(self, order: Command) -> Bool {
 spec fn after_move(before: Hearing, move: Move) -> Hearing {
   var after = before
   if after.minutes_left > 0 and not after.has_beadle_spoken { _ = after.play(move) }
-  after
-}
-
-spec fn after_the_beadle(before: Hearing) -> Hearing {
-  var after = before
-  if not after.has_beadle_spoken { _ = after.hear_the_beadle() }
   after
 }
 
