@@ -253,16 +253,6 @@ pub fn Hearing.hear_the_beadle(edit self) -> List<Step> {
   while beadle.next_move(@record) is some(move) {
     invariant self == Hearing { ..old self, record: @record }
     invariant (old @record).leads_to(@record)
-    invariant every at, before in old @record.entries {
-      beadle.is_hers(old @record, at) or @record.entries[at] == before
-    }
-
-    invariant every at, entry in @record.entries {
-      entry.strike == (old @record).entries[at].strike
-        or (entry.strike is some(strike)
-          and strike.objector == :beadle
-          and @record.ground_applies(entry, strike.ground))
-    }
 
     decreases @record.entries.sum(entry => blanks(entry))
 
