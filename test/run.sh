@@ -29,3 +29,9 @@ wait "$game"
 { head -c 10000000 /dev/zero | tr '\0' 'x'; printf '\n\377\376\nrest'; } | "$PROGRAM" > out
 test "$(grep -c 'does not follow you' out)" = 2
 grep -q 'I find the goose GUILTY' out
+
+# So is a ten-megabyte name, and Wilf can still be called afterward.
+{ printf 'next\ncall '; head -c 10000000 /dev/zero | tr '\0' 'x'; printf '\ncall wilf\nrest'; } | "$PROGRAM" > out
+grep -q 'Call whom?' out
+grep -q '32 minutes until tea' out
+grep -q 'The Beadle: "Statement 12' out
