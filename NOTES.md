@@ -43,6 +43,7 @@
 - "Blind" needs both the witness's place and the obstacle to have come out, in either order. The
   obstacle has to be from the day that the witness speaks of.
 - An overruled objection may be made again. One to a statement that's already out isn't heard.
+- The prompt offers `witnesses` and `call` only while somebody is waiting.
 - Testimony for the goose can be struck or toppled like any other.
 - Someone who is a source on both sides of a count is counted once on each.
 - Only a witness who has claimed to be an eyewitness can be pressed.

@@ -1,8 +1,9 @@
 # The Village Versus the Goose
 
-Marjorie is accused of chasing the baker, and you are her advocate. Over three trials, find out how
-each witness knows what they claim, and have the right statements struck before the court rises for
-tea. The magistrate then writes a judgment from whatever testimony is left.
+Marjorie is accused of chasing the baker, and you are her advocate. Over four trials, find out how
+each witness knows what they claim, call witnesses of your own, and have the right statements struck
+before the court rises for tea. The Beadle then has his turn at those who speak for her, and the
+magistrate writes a judgment from whatever testimony is left.
 
     stet build
     tmp/main
@@ -21,14 +22,20 @@ Type one command on each line. This opening brings down three witnesses with one
 | `ask N` | asks how the witness knows statement N | 1 |
 | `press N` | asks an eyewitness where they were, and when | 1 |
 | `object N GROUND` | tries to have it struck as `hearsay`, `guesswork`, `blind` (they had no view) or `stale` (it was another day) | 5 |
+| `witnesses` | lists who waits outside, and what they'd say | |
+| `call NAME` | enters their statement for the goose | 3 |
 | `record`, `notes` | reads back the statements, or the answers so far | |
 | `hint` | consults the goose | |
-| `rest` | ends the hearing, for the judgment | |
+| `rest` | ends the hearing, for the Beadle's turn and the judgment | |
 | `again`, `next`, `help`, `quit` | | |
 
 `o 2 b` is short for `object 2 blind`, and `a` and `p` work likewise. A count is proved if the
-sources against her outnumber those for her by two. The court knows only what you have brought out,
-so repeaters count as one source, and statements topple, only once you have asked about them.
+sources against her outnumber those for her by two. The court knows only what has been brought out,
+so repeaters count as one source, and statements topple, only once somebody has asked about them.
+
+When you rest, or tea comes, the Beadle asks and presses everyone who still speaks for the goose, and
+objects wherever a ground applies. He can use any obstacle that you have brought out, and you can't
+reply.
 
 ## What's proved
 These hold for any trial, in any order of play:
@@ -37,22 +44,30 @@ These hold for any trial, in any order of play:
   reasons from another's statement is a source of their own, and so is one who hasn't been asked.
 - Statements that are out carry no weight. Whoever made them and whatever they said, each count is
   decided the same way. An obstacle that a struck witness mentioned can still be a ground, though.
-- An objection to a statement in the record is upheld exactly when its ground applies to what has
-  been brought out. An overruled one leaves the record as it was. A witness to the day of the charge
-  is never struck for an obstacle that was seen on another day.
+- An objection to a statement in the record, whoever makes it, is upheld exactly when its ground
+  applies to what has been brought out. An overruled one leaves the record as it was. A witness to
+  the day of the charge is never struck for an obstacle that was seen on another day.
 - A statement is out exactly when it was struck, or is known to be built on one that's out. It never
   comes back during that hearing.
 - Asking enters how the script says that witness knows, and pressing an eyewitness enters their own
   place, day and obstacle. No move changes the script.
-- The record gains an answer only by the line that asks for it, and only an upheld objection strikes
-  anything. Only `again` and `next` take an answer or a ruling away.
+- Only a call adds a statement. It's that witness's own, and takes the next number. Exactly those who
+  are still outside can be called. Whatever they would say, your questions and objections have the
+  same results, and leave the same record.
+- The Beadle's turn comes to an end, and takes none of your time. He touches only statements that
+  stand for the goose, and strikes one only on a ground that applies. When he sits down, each of hers
+  that's left has been asked about, and pressed if it's a sighting, and no ground applies to it.
+- The record gains an answer or a strike only by the line that asks for it, or in the Beadle's turn,
+  and each strike is put down to whoever objected. Only `again` and `next` take an answer or a ruling
+  away.
 - While the court sits, each move goes to the hearing once, and ends it only by using up the time.
-  `rest` ends it with the record as it stands.
+  That or `rest` gives the Beadle his one turn, and the record is then as he leaves it.
+- Marjorie says that you can rest exactly when she would be cleared after his turn.
 - A move that's heard takes the minutes in the table above, or all that are left, and the court never
   sits past teatime. A line that isn't understood, a move that's refused and a command that only
   reads change nothing, not even the clock.
 - A count's conclusion ends in PROVED if it's proved, and otherwise in DISMISSED, and the clerk's
-  tally likewise. The order begins with GUILTY if any count is proved, and otherwise with NOT GUILTY.
+  tally agrees. The order begins with GUILTY if any count is proved, and otherwise with NOT GUILTY.
   The penalties chosen for it are exactly those of the proved counts.
 
 ## What's only tested
@@ -63,23 +78,34 @@ before the sentences are put on the page. So these are only tested:
   own count and side, that nothing else is quoted, and that each count gets its own conclusion and
   penalty. These, and what's announced after each move, are compared with a plain model on generated
   trials.
+- The order of the Beadle's moves, which is compared with a plain model too, and that each tally
+  carries his warning when it should.
+- That the Beadle's turn, and all that's printed of the hearing and the judgment, are the same
+  whatever those who were never called would say. The list that `witnesses` gives.
 - That nothing said in court depends on an answer that hasn't been asked for. Hints are the
   exception, since the goose knows the script.
-- That each script's facts agree with its prose: whom a witness names, and their place and day.
-- The three trials: each is lost by doing nothing, and can be won in time, even after asking every
-  question. Once everything has been asked, each ruling and each count's sources match an answer key.
+- That each script's facts agree with its prose: whom a witness names, and their place and day. A
+  waiting witness whom anybody repeats is a sound eyewitness, and so one source with them.
+- The four trials: each is lost by doing nothing, and can be won in time against the Beadle, the
+  first three even after asking every question. Once everything has been asked, each ruling on an
+  opening statement and each count's sources match an answer key.
+- That Christmas can't be won without a call, or after the one question too many, and what becomes of
+  each of its waiting witnesses.
 - That a hint carries a warning exactly when following the hints would lose.
 - The rest of the wording and of the hints, and the width of lines.
 
 ## What's checked as it runs
 - Testimony has to bear on a count of the charge, be built only on an earlier statement, and have a
-  follow-up exactly if it's a sighting. The scripts are put together, and so checked, during the build.
-- Applying a move to the record is proved not to crash, short of running out of stack or memory. The
-  narration isn't, and stops the game if it finds that a fact it needs is missing.
+  follow-up exactly if it's a sighting. A waiting witness has to speak for the goose. The scripts are
+  put together, and so checked, during the build.
+- Applying a move or the Beadle's turn to the record is proved not to crash, short of running out of
+  stack or memory. The narration and the hints aren't, and stop the game if they find that a fact
+  they need is missing.
 
 ## The code
 `src/record.stet` and `src/verdict.stet` are the law, and `src/hearing.stet` runs a trial under it.
-`src/invented.tests` has the generated trials and the plain model.
+`src/beadle.stet` chooses the Beadle's moves. `src/invented.tests` has the generated trials and the
+plain model.
 
 To add a trial, write a script like those in `src/trials/`, and list it in `src/docket.stet`. Then add
 it to the answer keys in `src/docket.tests` and `src/session.tests`, along with any seasonal clue.
