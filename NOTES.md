@@ -1,10 +1,10 @@
 # Notes
 
 ## Open questions about the spec
-- **If a called witness is struck, should those who had it from them outside court fall too?** Here
-  they wouldn't. They are one source with that witness, but they repeat what they were told, and
-  not the later statement. No trial can reach this, since a waiting witness whom anybody repeats is a
-  sound eyewitness, and a test keeps it so. The alternative is to topple them as well.
+- **Should `undo` be able to bring a statement back into the record?** Here it can't. It's refused
+  after an objection that was upheld, and after a question that toppled a statement, and is then
+  still mine. The ticket for `undo` speaks of any question or objection, but doesn't lift rule 4, and
+  none of its cases brings a statement back. The alternative is to make `undo` an exception to rule 4.
 
 ## Rules that must always hold
 1. The goose is judged only on statements that are still in the record.
@@ -19,12 +19,15 @@
 7. A line that the court can't understand, or can't act on, costs me nothing.
 8. What a waiting witness would say has no effect on any ruling, tally or verdict until I call them.
 9. When the Beadle sits down, no ground applies to any statement still standing for the goose.
+10. Once a move has been taken back, the hearing goes on exactly as if I had never made it, except
+    that my `undo` is spent.
+11. At most one move is taken back in a hearing, and an `undo` that's refused changes nothing.
 
 ## Other rules
 - An obstacle still counts once the witness who mentioned it is struck. It serves either side,
   whoever brought it out.
 - A called witness's statement takes the next unused number. They are one source with those who are
-  shown to be repeating them.
+  shown to be repeating them, but those who had it from them outside court don't fall with them.
 - `call` takes the one-word name that `witnesses` gives, in capitals or not. An unknown name, or
   somebody who has been called, is refused. `again` sends everyone back outside.
 - `witnesses` gives the count that each would speak to and what they'd say, but not how they know.
@@ -53,6 +56,13 @@
   can rest only if she would be cleared after his turn.
 - A move or a call that's begun before tea is heard in full. His turn and the judgment follow at once.
 - `next` and `again` work at any time, whatever the verdict. Nothing is saved between runs.
-- `rest`, `again`, `next` and `quit` can't be undone, so they have to be all that the line says, apart
-  from a form such as "I rest my case". "Next statement" isn't understood.
+- `undo` takes back the last move that took time, if that was a question or an objection and put no
+  statement out. It never reaches past that move to an earlier one. It gives back the minutes, takes
+  none itself, and names the move and any tally that has moved.
+- A refused `undo` gives the first of these reasons that applies: the hearing is over (even if the
+  slip itself brought tea), it's spent, I haven't moved, I called a witness, or a statement went out.
+- `again` gives me a fresh `undo`, and so does `next`, unless there's no next trial.
+- `rest`, `again`, `next`, `undo` and `quit` can't be undone, so they have to be all that the line
+  says, apart from punctuation, an opening "I" or a form such as "I rest my case". "Next statement"
+  and "undo 5" aren't understood.
 - Quitting, or the end of the input, leaves without a judgment.
