@@ -10,6 +10,7 @@ pub type Command =
   | witnesses
   | hint
   | help
+  | undo
   | rest
   | again
   | next
@@ -54,6 +55,7 @@ pub fn parse(line: Str) -> Command {
 fn final_command(phrase: Str) -> Command? {
   match phrase.trim_prefix("i ") {
     "rest" | "rest case" | "rest my case" | "rest the case" => :rest
+    "undo" => :undo
     "again" => :again
     "next" => :next
     "quit" | "exit" => :quit

@@ -15,6 +15,7 @@ test "each word and its short forms give their own command" {
   expect parse(each("help", "rules", "?")) == :help
   expect parse(each("rest", "I rest", "rest my case", "Rest the case!")) == :rest
   expect parse("again") == :again and parse("Next!") == :next
+  expect parse(each("undo", "UNDO", " Undo! ", "I undo")) == :undo
   expect parse(each("quit", "exit", "I quit")) == :quit
 }
 
@@ -35,6 +36,11 @@ test "an objection needs exactly one ground" {
 
 test "anything else isn't understood" {
   expect parse(each("", "the", "rest 2", "quit it", "gänse")) fails :unknown
+}
+
+test "undo has to be all that the line says" {
+  word = each(fillers.filter(filler => filler != "i") + ["5", "undo", "case"])
+  expect parse(each("undo {word}", "{word} undo")) fails :unknown
 }
 
 // The words that are left once "I ... my case" is taken off the ends of a line.

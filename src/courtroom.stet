@@ -1,9 +1,10 @@
-// Plays a move or the Beadle's turn, and tells what is said in court and what comes of it.
+// Plays a move, an undo or the Beadle's turn, and tells what is said in court and what comes of it.
 import ./clerk
 import ./hearing { Hearing, Refusal }
 import ./page { Page }
 import ./record { Counsel, Ground, Record }
 import ./trial { Move }
+import ./undo { Denial, Undo }
 import ./verdict
 
 const reactions_to_a_strike: List<Text> = [
@@ -31,6 +32,13 @@ table complaint(ground: Ground) -> Str {
   :stale     => "stale news"
 }
 
+table why_denied(denial: Denial) -> Str {
+  :already_spent       => "You have had your undo in this hearing. The clerk has only the one eraser, and Marjorie has eaten it."
+  :nothing_to_undo     => "You have made no move yet. I cannot forget what I have not heard."
+  :was_a_call          => "Your last move was a call. A witness who has been sworn cannot be unsworn."
+  :put_a_statement_out => "Your last move put a statement out of the record, and what has left the record never comes back."
+}
+
 pub fn play(edit out: Page, edit hearing: Hearing, move: Move) {
   before = copy hearing.record
   outcome = hearing.play(move)
@@ -40,6 +48,25 @@ pub fn play(edit out: Page, edit hearing: Hearing, move: Move) {
   }
 
   write_move(edit out, hearing, hearing.record, move, :advocate)
+  write_consequences(edit out, hearing, before, hearing.record)
+}
+
+pub fn take_back(edit out: Page, edit hearing: Hearing, edit undo: Undo) {
+  before = copy hearing.record
+  move = undo.take_back(edit hearing) catch denial {
+    speak(edit out, "Dame Honoria", why_denied(denial))
+    return
+  }
+
+  slip = match move {
+    :ask(at) => "question about statement {at + 1}"
+    :press(at) => "further question about statement {at + 1}"
+    :object(at, _) => "objection to statement {at + 1}"
+    :call(_) => panic("a call is never taken back")
+  }
+
+  speak(edit out, "Dame Honoria", "The {slip} is taken back. The court did not hear it.")
+  out.paragraph("The clerk rubs it out, and the Beadle is sent up a ladder to put back the clock.")
   write_consequences(edit out, hearing, before, hearing.record)
 }
 

@@ -11,12 +11,14 @@ import ./judgment
 import ./page { Page }
 import ./record { Ground }
 import ./trial { Move }
+import ./undo { Undo }
 
 pub type Phase = sitting | judged | left
 
 pub type Session {
   position: Size,  // Which trial of the docket this is.
   hearing: Hearing,
+  undo: Undo,
   pub readonly phase: Phase,
 }
   // The court never sits past teatime, or after the Beadle's turn.
@@ -35,7 +37,7 @@ fn open_trial(edit out: Page, position: Size) -> Session {
   out.heading(hearing.trial.title)
   out.paragraph(hearing.trial.scene)
   clerk.write_record(edit out, hearing)
-  Session { position, hearing, phase: :sitting }
+  Session { position, hearing, undo: :no_move_yet, phase: :sitting }
 }
 
 spec fn understood(line: Str) -> Command? {
@@ -48,7 +50,7 @@ spec fn Session.is_free(self, order: Command) -> Bool {
   match order {
     :record | :notes | :witnesses | :hint | :help => true
     :move(move) => @phase != :sitting or not can_be_heard(@hearing, move)
-    :rest => @phase != :sitting
+    :undo | :rest => @phase != :sitting
     :next => @position == docket.trials.size - 1
     :again | :quit => false
   }
@@ -118,9 +120,10 @@ pub fn Session.respond(edit self, edit out: Page, line: Str) {
 
 fn Session.obey(edit self, edit out: Page, order: Command) {
   match order {
-    :move(_) | :rest | :hint if @phase != :sitting =>
+    :move(_) | :undo | :rest | :hint if @phase != :sitting =>
       out.paragraph("Judgment has been given, and the court is at tea.")
     :move(move) => {
+      @undo.prepare_for(@hearing, move)
       courtroom.play(edit out, edit @hearing, move)
       if @hearing.minutes_left == 0 {
         out.paragraph("The urn is wheeled in. The hearing is over.")
@@ -128,6 +131,7 @@ fn Session.obey(edit self, edit out: Page, order: Command) {
         conclude(edit out, edit @hearing)
       }
     }
+    :undo => courtroom.take_back(edit out, edit @hearing, edit @undo)
     :rest => {
       out.paragraph(
         "You sit down. Marjorie was on the chair, and the court waits while this is resolved."

@@ -12,7 +12,7 @@ type Step =
   | word(Word)
   | anything(Text)
 
-type Word = record | notes | witnesses | hint | help | rest | again | next
+type Word = record | notes | witnesses | hint | help | undo | rest | again | next
 
 fn Step.lines(self) -> List<Text> {
   match self {
@@ -387,4 +387,138 @@ test "the hints win Christmas, and the same moves lose with one question too man
     "On the Beadle's objection, I have struck out statements 14 (guesswork) and 16 (blind)."
   )
   expect lost.contains("GUILTY on 1 of the 3 counts. She will return the sixpence")
+}
+
+// Expects `undo` to be refused with this reason, and to change nothing.
+fn Session.expect_no_undo(edit self, reason: Str) {
+  before = copy self
+  reply = @say("undo")
+  expect reply.contains(reason) and not reply.contains("taken back")
+  expect self == before
+}
+
+test "an overruled objection is taken back, and the right one can be made" {
+  var game = open_at(lady_day)
+  expect game.say("a 2, p 2, o 2 s").contains("Overruled.") and game.hearing.minutes_left == 33
+
+  undone = game.say("undo")
+  expect undone.contains("The objection to statement 2 is taken back.")
+  expect not undone.contains("Count 1")
+  expect undone.ends_with(
+    "[38 minutes until tea] ask, press, object, record, notes, hint, rest, help"
+  )
+
+  reply = game.say("o 2 b")
+  expect reply.contains("Upheld.") and reply.contains("5 sources against her")
+  expect reply.contains("[33 minutes")
+}
+
+test "undo reaches past lines that took no time, and the court forgets the answer" {
+  var game = open_at(lady_day)
+  expect game.say("a 3").contains("5 sources against her") and game.hearing.minutes_left == 39
+
+  undone = game.say("record, hint, honk, a 3, a 99, UNDO")
+  expect undone.contains("The question about statement 3 is taken back.")
+  expect undone.contains("Count 1: 6 sources against her") and undone.contains("[40 minutes")
+  expect game.say("notes").starts_with("You have asked nothing yet.")
+
+  reply = game.say("o 3 h")
+  expect reply.contains("Overruled. Nobody has asked Mr Tuck") and reply.contains("[35 minutes")
+}
+
+test "there is one undo in each hearing" {
+  var game = open_at(lady_day)
+  expect game.say("a 3, a 4, undo").contains("5 sources against her")
+  expect game.hearing.minutes_left == 39
+  game.expect_no_undo("You have had your undo")
+
+  expect game.say("a 4").contains("4 sources against her") and game.hearing.minutes_left == 38
+  game.expect_no_undo("You have had your undo")
+
+  expect game.say("again, a 5, undo").contains("[40 minutes")
+  expect game.say("next, a 1, undo").contains("[35 minutes")
+}
+
+test "a next that's refused gives no fresh undo" {
+  var game = open_at(christmas)
+  _ = game.say("a 1, undo, a 1, next")
+  game.expect_no_undo("You have had your undo")
+}
+
+test "a move in an earlier hearing can't be taken back" {
+  var game = open_at(lady_day)
+  _ = game.say("a 3, {each("again", "next")}")
+  game.expect_no_undo("You have made no move yet.")
+}
+
+test "an undo that's refused or not understood is still there to use" {
+  var game = open_at(lady_day)
+  game.expect_no_undo("You have made no move yet.")
+  expect game.hearing.minutes_left == 40
+
+  _ = game.say("a 5")
+  for line in ["undo 5", "undo statement"] {
+    reply = game.say(line)
+    expect reply.starts_with("The magistrate does not follow you.")
+      and reply.contains("[39 minutes")
+  }
+
+  expect game.say("undo").contains("[40 minutes")
+}
+
+test "a call isn't taken back, but a question after it is" {
+  var game = open_at(midsummer)
+  _ = game.say("a 2, call wilf")
+  game.expect_no_undo("Your last move was a call.")
+  expect game.hearing.minutes_left == 31 and game.say("record").contains("12. Wilf Tuck")
+  expect game.say("notes").contains(flattened(game.hearing.testimony[1].answer))
+
+  asked = game.say("a 11")
+  expect asked.contains("Count 2: 5 sources against her, 1 for her.")
+  expect asked.contains("[30 minutes")
+
+  undone = game.say("undo")
+  expect undone.contains(
+    "Count 2: 5 sources against her, 2 for her. She would be convicted. The Beadle is yet to speak."
+  )
+  expect undone.contains("[31 minutes") and not undone.contains("Count 1")
+}
+
+test "taking back the one question too many saves Christmas" {
+  var game = open_at(christmas)
+  _ = game.say("a 1, a 2, a 3, p 1, call jem, a 15, p 15, o 1 b, a 6, a 7, a 10, o 6 h")
+  expect game.say("call fenn, a 13, call annie, a 8, p 8").contains("cotton wool")
+  expect game.hearing.minutes_left == 4 and not game.say("hint").contains("You can rest")
+
+  undone = game.say("undo")
+  expect undone.contains("The further question about statement 8 is taken back.")
+  expect undone.contains("[5 minutes")
+
+  notes = game.say("notes")
+  expect notes.contains(flattened(game.hearing.testimony[7].answer))
+  expect not notes.contains("cotton wool") and game.say("hint").contains("You can rest")
+
+  reply = game.say("rest")
+  expect reply.contains("On the Beadle's objection, I have struck out statement 14 (guesswork).")
+  expect reply.contains("NOT GUILTY")
+}
+
+test "nothing is taken back once the hearing is over" {
+  var game = open_at(lady_day)
+  expect game.say("o 1 h,".repeat(7) + "o 1 h").contains("I find the goose GUILTY")
+  game.expect_no_undo("Judgment has been given, and the court is at tea. [The court has risen]")
+
+  _ = game.say("again, a 3, rest")
+  game.expect_no_undo("Judgment has been given, and the court is at tea. [The court has risen]")
+}
+
+test "undo brings back no statement that was struck or toppled, and is kept for later" {
+  var game = open_at(lady_day)
+  expect game.say("a 2, p 2, o 2 b").contains("Upheld.")
+  game.expect_no_undo("what has left the record never comes back")
+
+  expect game.say("a 3").contains("Down goes statement 3")
+  game.expect_no_undo("what has left the record never comes back")
+
+  expect game.say("a 5, undo").contains("The question about statement 5 is taken back.")
 }
