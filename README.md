@@ -26,12 +26,19 @@ Type one command on each line. This opening brings down three witnesses with one
 | `call NAME` | enters their statement for the goose | 3 |
 | `record`, `notes` | reads back the statements, or the answers so far | |
 | `hint` | consults the goose | |
+| `undo` | takes back your last question or objection, once in each hearing | |
 | `rest` | ends the hearing, for the Beadle's turn and the judgment | |
 | `again`, `next`, `help`, `quit` | | |
 
 `o 2 b` is short for `object 2 blind`, and `a` and `p` work likewise. A count is proved if the
 sources against her outnumber those for her by two. The court knows only what has been brought out,
 so repeaters count as one source, and statements topple, only once somebody has asked about them.
+
+`undo` gives you back the minutes of your last move, and the court forgets it. Only a move that took
+time counts, so you can read or take a hint first. It can't take back a call, or anything once the
+hearing is over. Nor can it take back an upheld objection, or a question that toppled a statement,
+since what has left the record never comes back. If it's refused, it's still yours. `again` and `next`
+give you a fresh one.
 
 When you rest, or tea comes, the Beadle asks and presses everyone who still speaks for the goose, and
 objects wherever a ground applies. He can use any obstacle that you have brought out, and you can't

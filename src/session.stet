@@ -199,6 +199,11 @@ fn write_help(edit out: Page) {
     goose, and objects to them wherever a ground applies, using what either of you has brought out.
     He leaves the village's witnesses alone. It takes none of your time, and you can't reply.
     """)
+  out.paragraph("""
+    Once in each hearing, you may undo your last move, if it was a question or an objection. You get
+    its minutes back, and the court forgets it. Only a move that took time counts, so you can read
+    first. It's too late if that move put a statement out of the record, or the hearing is over.
+    """)
 
   out.gap()
   question = question_minutes.with_noun("minute")
@@ -209,6 +214,7 @@ fn write_help(edit out: Page) {
   out.item("  call NAME         ", "have their statement entered ({call_minutes} minutes)")
   out.item("  record, notes     ", "read the statements, or the answers so far")
   out.item("  hint              ", "consult your client")
+  out.item("  undo              ", "take back your last question or objection (once)")
   out.item("  rest              ", "stop there, and hear the Beadle and the judgment")
   out.item("  again, next       ", "start this trial over, or go on to the next")
   out.item("  help, quit        ", "read this again, or leave")

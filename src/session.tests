@@ -148,6 +148,12 @@ test "the help explains calling and the Beadle's turn" {
   expect help.contains("the Beadle has his turn")
 }
 
+test "the help explains undo" {
+  help = first_reply(0, "help")
+  expect help.contains("undo take back your last question or objection (once)")
+  expect help.contains("You get its minutes back") and help.contains("put a statement out")
+}
+
 test "each command that only reads, and each mistake, gets its own reply" {
   expect first_reply(0, "record").starts_with("COUNT 1:")
   expect first_reply(0, "notes").starts_with("You have asked nothing yet.")
