@@ -1,3 +1,4 @@
+import ./invented
 import ./trial { Move }
 import ./village { Villager }
 
@@ -527,4 +528,72 @@ test "undo brings back no statement that was struck or toppled, and is kept for 
   game.expect_no_undo("what has left the record never comes back")
 
   expect game.say("a 5, undo").contains("The question about statement 5 is taken back.")
+}
+
+// A plain model of undo, which goes by the lines that were typed, and never undoes anything.
+type Diary {
+  position: Size,
+  lines: List<Text> = [],  // Those that took time or ended the hearing, and weren't taken back.
+  is_spent: Bool = false,
+}
+
+fn replayed(position: Size, lines: [Text]) -> Session {
+  var game = open_at(position), out = Page()
+  for line in lines { game.respond(edit out, line) }
+  game
+}
+
+fn Session.statements_out(self) -> Size {
+  invented.surviving_origins(@hearing).count(origin => origin is none)
+}
+
+fn Diary.can_undo(self) -> Bool {
+  last = @lines.last() else return false
+  now = replayed(@position, @lines)
+  earlier = replayed(@position, @lines[..@lines.size - 1])
+  not @is_spent
+    and now.phase == :sitting
+    and command.parse(last) is not :move(:call(_))
+    and now.statements_out() == earlier.statements_out()
+}
+
+// Each step may be followed by an undo.
+type Turns = List<(Step, Bool)> where it.size <= 16
+
+test "every reply is what it would have been without the move that was taken back" (
+  first: u8,
+  turns: Turns,
+) {
+  var diary = Diary { position: Int(first) % docket.trials.size }
+  var game = open_at(diary.position)
+  for (step, regrets) in turns {
+    for line in step.lines() + if regrets { ["undo"] } else { [] } {
+      order: Command? = command.parse(line) catch _ { none }
+      var out = Page()
+      game.respond(edit out, line)
+
+      if order == :undo {
+        can_undo = diary.can_undo()
+        expect flattened(out.lines.join(" ")).contains("is taken back.") == can_undo
+        if can_undo {
+          _ = diary.lines.pop()
+          diary.is_spent = true
+        }
+      } else {
+        before = replayed(diary.position, diary.lines)
+        var plain = copy before, expected = Page()
+        plain.respond(edit expected, line)
+        expect out.lines == expected.lines
+
+        if order == :again or plain.position != before.position {
+          diary = Diary { position: plain.position }
+        } else if plain.hearing.minutes_left < before.hearing.minutes_left
+            or plain.phase != before.phase {
+          diary.lines.push(line)
+        }
+      }
+
+      expect game.hearing == replayed(diary.position, diary.lines).hearing
+    }
+  }
 }
