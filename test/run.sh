@@ -35,3 +35,11 @@ grep -q 'I find the goose GUILTY' out
 grep -q 'Call whom?' out
 grep -q '32 minutes until tea' out
 grep -q 'The Beadle: "Statement 12' out
+
+# An undo with ten megabytes after it isn't understood, and the real one still finds the last move
+# after a hundred thousand lines that took no time.
+{ printf 'ask 3\nundo '; head -c 10000000 /dev/zero | tr '\0' 'x'; echo; yes 'ask 99' | head -n 100000; printf 'undo\nundo'; } | "$PROGRAM" > out
+test "$(grep -c 'does not follow you' out)" = 1
+test "$(grep -c 'question about statement 3 is taken back' out)" = 1
+grep -q 'You have had your undo' out
+tail -n 2 out | grep -q '40 minutes until tea'
