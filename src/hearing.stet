@@ -23,7 +23,7 @@ pub type Refusal =
   | already_called
 
 pub type Hearing {
-  pub readonly trial: Trial,
+  pub readonly trial: Frozen<Trial>,        // Shared, so that a hearing is cheap to copy.
   pub readonly testimony: List<Testimony>,  // The script for each statement in the record.
   pub readonly record: Record,
   pub readonly minutes_left: Size,
@@ -53,7 +53,12 @@ pub fn Hearing.new(take trial: Trial) -> Hearing {
   }
 
   record = Record(trial.testimony.map(testimony => testimony.statement))
-  Hearing { minutes_left: trial.minutes, testimony: trial.testimony, trial, record }
+  Hearing {
+    minutes_left: trial.minutes,
+    testimony: trial.testimony,
+    trial: Frozen.of(trial),
+    record,
+  }
 }
 
 // Returns the position of this witness's statement, if they have been called.
