@@ -52,6 +52,12 @@ pub fn play(edit out: Page, edit hearing: Hearing, move: Move) {
 }
 
 pub fn take_back(edit out: Page, edit hearing: Hearing, edit undo: Undo) {
+  claim if (old undo).is_allowed(old hearing) {
+    old undo is :unused(_, kept) and hearing == kept and undo == :spent
+  } else {
+    hearing == old hearing and undo == old undo
+  }
+
   before = copy hearing.record
   move = undo.take_back(edit hearing) catch denial {
     speak(edit out, "Dame Honoria", why_denied(denial))

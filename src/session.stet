@@ -23,6 +23,13 @@ pub type Session {
 }
   // The court never sits past teatime, or after the Beadle's turn.
   claim if @phase == :sitting { @hearing.minutes_left > 0 and not @hearing.has_beadle_spoken }
+  // What's kept for `undo` is the hearing of exactly one move ago.
+  claim if @phase == :sitting and @undo is :unused(move, before) {
+    before.minutes_left > @hearing.minutes_left
+      and not before.has_beadle_spoken
+      and @hearing == after_move(before, move)
+      and before.record.leads_to(@hearing.record)
+  }
 
 pub fn start(edit out: Page) -> Session {
   out.heading("The Village Versus the Goose")
@@ -50,7 +57,8 @@ spec fn Session.is_free(self, order: Command) -> Bool {
   match order {
     :record | :notes | :witnesses | :hint | :help => true
     :move(move) => @phase != :sitting or not can_be_heard(@hearing, move)
-    :undo | :rest => @phase != :sitting
+    :undo => @phase != :sitting or not @undo.is_allowed(@hearing)
+    :rest => @phase != :sitting
     :next => @position == docket.trials.size - 1
     :again | :quit => false
   }
@@ -92,9 +100,33 @@ pub fn Session.respond(edit self, edit out: Page, line: Str) {
       or self == old self
   }
 
-  // The advocate's work is lost only by asking for another hearing.
+  // The advocate's work is lost only by asking for another hearing, or by `undo`.
   claim if order is not some(:again | :next) {
-    @position == old @position and (old @hearing.record).leads_to(@hearing.record)
+    @position == old @position
+      and (order == :undo or (old @hearing.record).leads_to(@hearing.record))
+  }
+
+  // What has left the record never comes back in that hearing, even by `undo`.
+  claim if order is not some(:again | :next) {
+    every at in 0..old @hearing.record.entries.size {
+      if @hearing.record.survives(at) { (old @hearing.record).survives(at) }
+    }
+  }
+
+  // An `undo` that isn't refused puts back the hearing that was kept, and does nothing else.
+  claim if order == :undo and not (old self).is_free(:undo) {
+    old @undo is :unused(_, before)
+      and self == Session { ..old self, hearing: before, undo: :spent }
+  }
+
+  // Each move that's heard becomes the last move. Only a new hearing renews an `undo` that's spent.
+  claim if order is some(given) and not (old self).is_free(given) {
+    match given {
+      :move(move) if old @undo != :spent => @undo == :unused(move, old @hearing)
+      :again | :next => @undo == :no_move_yet
+      :undo => @undo == :spent
+      else => @undo == old @undo
+    }
   }
 
   // A move is made once, and ends the hearing only by using up the time.
@@ -116,6 +148,24 @@ pub fn Session.respond(edit self, edit out: Page, line: Str) {
 
   _ = @obey(edit out, command.parse(line)) catch mistake { out.paragraph(mistake.advice) }
   @write_prompt(edit out)
+}
+
+// True if `line` gets the same reply, and leaves the same game, whatever has become of the `undo`.
+// So once a move is taken back, the hearing goes on as if it had never been made.
+pub fn only_undo_looks_back(game: Session, line: Str) -> ProofOnly<Bool> {
+  claim result
+
+  var one = copy game, other = Session { ..game, undo: :spent }
+  var reply = Page(), other_reply = Page()
+  one.respond(edit reply, line)
+  other.respond(edit other_reply, line)
+  proof_only(
+    understood(line) == :undo
+      or (reply == other_reply
+        and one.position == other.position
+        and one.hearing == other.hearing
+        and one.phase == other.phase)
+  )
 }
 
 fn Session.obey(edit self, edit out: Page, order: Command) {
@@ -157,6 +207,8 @@ fn Session.obey(edit self, edit out: Page, order: Command) {
 fn Session.is_last(self) -> Bool { @position == docket.trials.size - 1 }
 
 fn conclude(edit out: Page, edit hearing: Hearing) {
+  claim hearing == after_the_beadle(old hearing)
+
   courtroom.hear_the_beadle(edit out, edit hearing)
   judgment.write(edit out, hearing.record, hearing.trial.counts)
   out.heading("Afterward")

@@ -16,8 +16,20 @@ pub fn Undo.prepare_for(edit self, hearing: Hearing, move: Move) {
   if self is not :spent and hearing.refusal(move) is none { self = :unused(move, hearing) }
 }
 
+// The law of `undo`, for claims.
+pub spec fn Undo.is_allowed(self, hearing: Hearing) -> Bool {
+  self is :unused(:ask(_) | :press(_) | :object(_, _), before)
+    and every at in 0..before.record.entries.size {
+      if before.record.survives(at) { hearing.record.survives(at) }
+    }
+}
+
 // Puts the hearing back as it was before the last move, and returns that move.
 pub fn Undo.take_back(edit self, edit hearing: Hearing) -> Move {
+  claim succeeds == (old self).is_allowed(old hearing)
+  claim if succeeds { old self == :unused(result, hearing) and self == :spent }
+  claim if fails { self == old self and hearing == old hearing }
+
   match self {
     :spent => fail Denial.already_spent
     :no_move_yet => fail Denial.nothing_to_undo
