@@ -55,7 +55,7 @@ These hold for any trial, in any order of play:
   applies to what has been brought out. An overruled one leaves the record as it was. A witness to
   the day of the charge is never struck for an obstacle that was seen on another day.
 - A statement is out exactly when it was struck, or is known to be built on one that's out. It never
-  comes back during that hearing.
+  comes back during that hearing, even by `undo`.
 - Asking enters how the script says that witness knows, and pressing an eyewitness enters their own
   place, day and obstacle. No move changes the script.
 - Only a call adds a statement. It's that witness's own, and takes the next number. Exactly those who
@@ -65,8 +65,12 @@ These hold for any trial, in any order of play:
   stand for the goose, and strikes one only on a ground that applies. When he sits down, each of hers
   that's left has been asked about, and pressed if it's a sighting, and no ground applies to it.
 - The record gains an answer or a strike only by the line that asks for it, or in the Beadle's turn,
-  and each strike is put down to whoever objected. Only `again` and `next` take an answer or a ruling
-  away.
+  and each strike is put down to whoever objected. Only `again`, `next` and `undo` take an answer
+  away, and only `again` and `next` a strike.
+- `undo` is granted exactly when the court is sitting, it isn't spent, and the last move that took
+  time was a question or an objection that put no statement out. The hearing, clock and all, is then
+  as it was before that move, and every line but `undo` gets the reply that it would have had.
+- Once `undo` is spent, only a new hearing renews it. One that's refused changes nothing.
 - While the court sits, each move goes to the hearing once, and ends it only by using up the time.
   That or `rest` gives the Beadle his one turn, and the record is then as he leaves it.
 - Marjorie says that you can rest exactly when she would be cleared after his turn.
@@ -85,6 +89,8 @@ before the sentences are put on the page. So these are only tested:
   own count and side, that nothing else is quoted, and that each count gets its own conclusion and
   penalty. These, and what's announced after each move, are compared with a plain model on generated
   trials.
+- What the court says to `undo` itself: the move that it names, the tallies and the reason for a
+  refusal.
 - The order of the Beadle's moves, which is compared with a plain model too, and that each tally
   carries his warning when it should.
 - That the Beadle's turn, and all that's printed of the hearing and the judgment, are the same
@@ -111,8 +117,8 @@ before the sentences are put on the page. So these are only tested:
 
 ## The code
 `src/record.stet` and `src/verdict.stet` are the law, and `src/hearing.stet` runs a trial under it.
-`src/beadle.stet` chooses the Beadle's moves. `src/invented.tests` has the generated trials and the
-plain model.
+`src/beadle.stet` chooses the Beadle's moves, and `src/undo.stet` takes back one of yours.
+`src/invented.tests` has the generated trials and the plain model.
 
 To add a trial, write a script like those in `src/trials/`, and list it in `src/docket.stet`. Then add
 it to the answer keys in `src/docket.tests` and `src/session.tests`, along with any seasonal clue.
