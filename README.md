@@ -59,36 +59,37 @@ These hold for any trial, in any order of play:
 - Asking enters how the script says that witness knows, and pressing an eyewitness enters their own
   place, day and obstacle. No move changes the script.
 - Only a call adds a statement. It's that witness's own, and takes the next number. Exactly those who
-  are still outside can be called. Whatever they would say, your questions and objections have the
-  same results, and leave the same record.
+  are still outside can be called. Until they are, what they would say has no effect on your
+  questions, your objections or the record that those leave.
 - The Beadle's turn comes to an end, and takes none of your time. He touches only statements that
   stand for the goose, and strikes one only on a ground that applies. When he sits down, each of hers
   that's left has been asked about, and pressed if it's a sighting, and no ground applies to it.
-- The record gains an answer or a strike only by the line that asks for it, or in the Beadle's turn,
-  and each strike is put down to whoever objected. Only `again`, `next` and `undo` take an answer
-  away, and only `again` and `next` a strike.
+- A witness answers only when you or the Beadle ask. A statement is struck only when one of you
+  objects, and the record says which. Only `again`, `next` and `undo` can remove an answer, and only
+  `again` and `next` can remove a strike.
 - `undo` is granted exactly when the court is sitting, it isn't spent, and the last move that took
   time was a question or an objection that put no statement out. The hearing, clock and all, is then
   as it was before that move, and every line but `undo` gets the reply that it would have had.
-- Once `undo` is spent, only a new hearing renews it. One that's refused changes nothing.
-- While the court sits, each move goes to the hearing once, and ends it only by using up the time.
-  That or `rest` gives the Beadle his one turn, and the record is then as he leaves it.
+- Once `undo` is spent, only `again` or `next` renews it. An `undo` that's refused changes nothing.
+- A move that you type is made just once, and ends the hearing only if it uses up your time. Then, or
+  when you `rest`, the Beadle has his one turn, and the record stays as he leaves it.
 - Marjorie says that you can rest exactly when she would be cleared after his turn.
 - A move that's heard takes the minutes in the table above, or all that are left, and the court never
   sits past teatime. A line that isn't understood, a move that's refused and a command that only
   reads change nothing, not even the clock.
-- A count's conclusion ends in PROVED if it's proved, and otherwise in DISMISSED, and the clerk's
-  tally agrees. The order begins with GUILTY if any count is proved, and otherwise with NOT GUILTY.
-  The penalties chosen for it are exactly those of the proved counts.
+- The judgment calls a count PROVED if the village has its lead of two, and otherwise DISMISSED. The
+  clerk's tally goes by the same rule. She is found GUILTY if any count is proved, and otherwise NOT
+  GUILTY. The penalties chosen are exactly those of the proved counts.
 
 ## What's only tested
 The proofs begin once a line has been read as a command, take a script's facts as given, and stop
-before the sentences are put on the page. So these are only tested:
+before the sentences are put on the page. These are only tested:
 - Reading commands, and that no stray phrase is taken for one that ends or abandons a hearing.
+- That `again` and `next` open the right trial, with a full clock and nothing asked or struck.
 - Putting the judgment and the clerk's record together: that each survivor is quoted once, under its
-  own count and side, that nothing else is quoted, and that each count gets its own conclusion and
-  penalty. These, and what's announced after each move, are compared with a plain model on generated
-  trials.
+  own count and side, that nothing else is quoted, and that each count gets its own tally, conclusion
+  and penalty. These, and what's announced after each move, are compared with a plain model on
+  generated trials.
 - What the court says to `undo` itself: the move that it names, the tallies and the reason for a
   refusal.
 - The order of the Beadle's moves, which is compared with a plain model too, and that each tally
