@@ -597,3 +597,21 @@ test "every reply is what it would have been without the move that was taken bac
     }
   }
 }
+
+// Does as the hints say, expecting each to be a move with no warning. Returns the last reply.
+fn Session.follow_the_hints(edit self) -> Text {
+  var reply = ""
+  while @phase == :sitting {
+    expect not @say("hint").contains("undo")
+    reply = @say(@hinted_line())
+  }
+
+  reply
+}
+
+test "after two wasted objections, she wins by keeping one of hers for last" {
+  (position, lines) = each((christmas, "o 4 h, o 4 h"), (midsummer, "o 1 h, o 1 h"))
+  var game = open_at(position)
+  expect game.say(lines).contains("[25 minutes")
+  expect game.follow_the_hints().contains("NOT GUILTY")
+}
