@@ -1,5 +1,5 @@
 import ./docket
-import ./helpers { lady_day_after, midsummer_after }
+import ./helpers { lady_day_after, midsummer_after, plan_wins }
 import ./invented { Sketch, Visitor }
 import ./record { Ground }
 import ./trial { Trial }
@@ -75,6 +75,7 @@ test "whatever was done before, she warns exactly when doing as she says would l
     }
   }
 
+  will_win = plan_wins(hearing)
   var hints = List<Text>()
   while hearing.minutes_left > 0 {
     hint = consult(hearing)
@@ -89,7 +90,14 @@ test "whatever was done before, she warns exactly when doing as she says would l
   }
 
   _ = hearing.hear_the_beadle()
+  expect hearing.clears_the_goose() == will_win
   for hint in hints {
     expect hint.contains("start over") == not hearing.clears_the_goose()
   }
+}
+
+test "however short the time, she warns exactly when no order of her plan wins" {
+  trial = docket.trials[each(0..docket.trials.size)]
+  hearing = Hearing(Trial { ..trial, minutes: each(1..=trial.minutes) })
+  expect consult(hearing).contains("start over") == not plan_wins(hearing)
 }
