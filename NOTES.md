@@ -51,9 +51,10 @@
 - Someone who is a source on both sides of a count is counted once on each.
 - Only a witness who has claimed to be an eyewitness can be pressed.
 - A question that's asked twice is read back, and takes no time. Hints take none either.
-- Hints follow one scripted defense, calls included. Once that can't clear her in time and against
-  the Beadle, every hint says so, though there may still be another way to win. Marjorie says that I
-  can rest only if she would be cleared after his turn.
+- Marjorie's plan is one scripted defense, calls included. It wins if it clears her in time and
+  against the Beadle, in its usual order or with one move kept for last. She prefers the usual order,
+  and then to keep back the latest move that will do. Once it can't win, every hint says to start
+  over. She says that I can rest only if she would be cleared after his turn.
 - A move or a call that's begun before tea is heard in full. His turn and the judgment follow at once.
 - `next` and `again` work at any time, whatever the verdict. Nothing is saved between runs.
 - `undo` takes back the last move that took time, if that was a question or an objection and put no

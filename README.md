@@ -40,6 +40,10 @@ hearing is over. Nor can it take back an upheld objection, or a question that to
 since what has left the record never comes back. If it's refused, it's still yours. `again` and `next`
 give you a fresh one.
 
+Marjorie has one plan for each trial, and `hint` gives its next move. A move that's begun before tea is
+heard in full, so when time is short she may keep one of her moves for last. She looks for no other
+plan, so when she says to start over, there may still be a way to win.
+
 When you rest, or tea comes, the Beadle asks and presses everyone who still speaks for the goose, and
 objects wherever a ground applies. He can use any obstacle that you have brought out, and you can't
 reply.
@@ -105,7 +109,8 @@ before the sentences are put on the page. These are only tested:
   opening statement and each count's sources match an answer key.
 - That Christmas can't be won without a call, or after the one question too many, and what becomes of
   each of its waiting witnesses.
-- That a hint carries a warning exactly when following the hints would lose.
+- That a hint carries a warning exactly when following the hints would lose, and exactly when a plain
+  model finds no order of her plan that wins.
 - The rest of the wording and of the hints, and the width of lines.
 
 ## What's checked as it runs

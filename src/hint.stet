@@ -2,9 +2,12 @@
 import ./hearing { Hearing, after_the_beadle }
 import ./trial { Move }
 
-// The first move of the scripted defense that's still open to the advocate.
-fn suggestion(hearing: Hearing) -> Move? {
-  moves = hearing.trial.defense.filter_map(move => renumbered(hearing, move))
+// The first move of the scripted defense that's still open to the advocate. The move at position
+// `kept` in the script, if one is given, is kept for last.
+fn suggestion(hearing: Hearing, kept: Size? = none) -> Move? {
+  var plan = copy hearing.trial.defense
+  if kept is some(at) { plan.push(plan.remove(at)) }
+  moves = plan.filter_map(move => renumbered(hearing, move))
   moves.first_where(move => hearing.refusal(move) is none)
 }
 
@@ -34,15 +37,26 @@ fn survives_the_beadle(take hearing: Hearing) -> Bool {
   hearing.clears_the_goose()
 }
 
-// True if doing as she suggests from here on wins in time.
-fn can_win_her_way(take hearing: Hearing) -> Bool {
+// True if her plan wins in time from here on, with its move at position `kept` made last.
+fn wins_by_keeping(take hearing: Hearing, kept: Size) -> Bool {
   while not survives_the_beadle(copy hearing) {
     if hearing.minutes_left == 0 { return false }
-    move = suggestion(hearing) else return false
+    move = suggestion(hearing, kept) else return false
     _ = hearing.play(move)
   }
 
   true
+}
+
+// The next move in an order of her plan that wins. The order matters, since a move that's begun
+// before tea is heard in full. To keep the last move for last is the usual order, which comes
+// first.
+fn winning_move(hearing: Hearing) -> Move? {
+  for kept in reverse 0..hearing.trial.defense.size {
+    if wins_by_keeping(copy hearing, kept) { return suggestion(hearing, kept) }
+  }
+
+  none
 }
 
 const ready_to_rest = "Marjorie is already standing by the door. You can rest your case."
@@ -52,13 +66,12 @@ pub fn consult(hearing: Hearing) -> Text {
   claim (result == ready_to_rest) == after_the_beadle(hearing).clears_the_goose()
 
   if survives_the_beadle(hearing) { return ready_to_rest }
+  if winning_move(hearing) is some(move) { return gesture(hearing, move) }
 
   move = suggestion(hearing)
     else return "Marjorie puts her head under her wing. She was counting on a statement that has gone, or soon will. Find another way, or type again to start over."
 
-  advice = gesture(hearing, move)
-  if can_win_her_way(hearing) { return advice }
-  "{advice} But her tail droops, for her plan can no longer save her. Find another way, or type again to start over."
+  "{gesture(hearing, move)} But her tail droops, for her plan can no longer save her. Find another way, or type again to start over."
 }
 
 fn gesture(hearing: Hearing, move: Move) -> Text {

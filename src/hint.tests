@@ -85,7 +85,7 @@ test "whatever was done before, she warns exactly when doing as she says would l
     expect hint.contains("You can rest") == rested.clears_the_goose()
     if rested.clears_the_goose() { break }
 
-    move = suggestion(hearing) else break
+    move = winning_move(hearing) else suggestion(hearing) else break
     expect hearing.play(move) is :answered | :upheld
   }
 
@@ -100,4 +100,12 @@ test "however short the time, she warns exactly when no order of her plan wins" 
   trial = docket.trials[each(0..docket.trials.size)]
   hearing = Hearing(Trial { ..trial, minutes: each(1..=trial.minutes) })
   expect consult(hearing).contains("start over") == not plan_wins(hearing)
+}
+
+test "while the usual order wins, she keeps to it" {
+  var hearing = Hearing(docket.trials[each(0..docket.trials.size)])
+  for move in copy hearing.trial.defense {
+    expect consult(hearing) == gesture(hearing, move)
+    _ = hearing.play(move)
+  }
 }
