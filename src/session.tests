@@ -615,3 +615,41 @@ test "after two wasted objections, she wins by keeping one of hers for last" {
   expect game.say(lines).contains("[25 minutes")
   expect game.follow_the_hints().contains("NOT GUILTY")
 }
+
+// Expects the hint to say to type undo, and to suggest nothing else.
+fn Session.expect_hint_to_undo(edit self) {
+  advice = @say("hint").cut('[').0
+  expect advice.contains("type undo") and not advice.bytes.any(byte => byte.is_digit())
+  for word in ["statement", "call", "rest", "again", "start over"] {
+    expect not advice.contains(word)
+  }
+}
+
+test "she says to undo a slip that has spoiled her plan, and then wins" {
+  (lines, minutes) = each(("a 8, p 8", 33), ("o 4 h, o 4 h, a 4", 24))
+  var game = open_at(christmas)
+  expect game.say(lines).contains("[{minutes} minutes")
+  game.expect_hint_to_undo()
+  expect game.say("undo").contains("[{minutes + 1} minutes")
+  expect game.follow_the_hints().contains("NOT GUILTY")
+}
+
+test "she says to start over if the slip is too far back, or undo would be refused" {
+  (position, lines) = each(
+    (christmas, "a 8, p 8, a 1"),
+    (christmas, "a 4, undo, a 8, p 8"),
+    (michaelmas, "a 1, a 2, o 1 h"),
+  )
+  var game = open_at(position)
+  advice = game.say("{lines}, hint")
+  expect advice.contains("start over") and not advice.contains("undo")
+  if position == michaelmas {
+    game.expect_no_undo("what has left the record never comes back")
+  }
+}
+
+test "she doesn't spend the undo on a slip that her plan can afford" {
+  var game = open_at(lady_day)
+  advice = game.say("o 1 h, hint")
+  expect advice.contains("statement 2") and not advice.contains("undo")
+}
