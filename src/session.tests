@@ -1,3 +1,4 @@
+import ./helpers { plan_wins }
 import ./invented
 import ./trial { Move }
 import ./village { Villager }
@@ -652,4 +653,54 @@ test "she doesn't spend the undo on a slip that her plan can afford" {
   var game = open_at(lady_day)
   advice = game.say("o 1 h, hint")
   expect advice.contains("statement 2") and not advice.contains("undo")
+}
+
+// Expects the hint that a plain model gives. Unless that says to start over, obeying it has to win.
+fn Session.expect_sound_hints(self) {
+  var game = copy self, undone = copy self
+  can_undo = undone.say("undo").contains("is taken back.")
+  if not plan_wins(@hearing) {
+    if not (can_undo and plan_wins(undone.hearing)) {
+      advice = game.say("hint")
+      expect advice.contains("start over") and not advice.contains("undo")
+      return
+    }
+
+    game.expect_hint_to_undo()
+    _ = game.say("undo")
+  }
+
+  expect game.follow_the_hints().contains("NOT GUILTY")
+}
+
+test "after any slip, she says to undo exactly when only that saves her plan" {
+  var game = open_at(each(0..docket.trials.size))
+
+  // The slip is made at once, or when time is short, or when the undo is spent.
+  _ = game.say(each("", "o 1 s, o 1 s", "a 1, undo"))
+  number = each(1..=game.hearing.record.entries.size)
+  _ = game.say(
+    each("a {number}", "a {number}, p {number}", "o {number} h", "a {number}, o {number} h")
+  )
+  game.expect_sound_hints()
+}
+
+// Before each step, some hints may be followed.
+type Detours = List<(Streak, Step)> where it.size <= 6
+type Streak = Int where 0 <= it <= 8
+
+test "whatever is typed, a hint that doesn't say to start over leads to her acquittal" (
+  first: u8,
+  detours: Detours,
+) {
+  var game = open_at(Int(first) % docket.trials.size)
+  for (streak, step) in detours {
+    for _ in 0..streak {
+      if game.phase == :sitting and plan_wins(game.hearing) { _ = game.say(game.hinted_line()) }
+    }
+
+    var out = Page()
+    for line in step.lines() { game.respond(edit out, line) }
+    if game.phase == :sitting { game.expect_sound_hints() }
+  }
 }
