@@ -1,10 +1,7 @@
 # Notes
 
 ## Open questions about the spec
-- **Should `undo` be able to bring a statement back into the record?** Here it can't. It's refused
-  after an objection that was upheld, and after a question that toppled a statement, and is then
-  still mine. The ticket for `undo` speaks of any question or objection, but doesn't lift rule 4, and
-  none of its cases brings a statement back. The alternative is to make `undo` an exception to rule 4.
+None.
 
 ## Rules that must always hold
 1. The goose is judged only on statements that are still in the record.
@@ -13,15 +10,16 @@
 3. An objection, mine or the Beadle's, is upheld exactly when its ground applies to what has been
    brought out in court.
 4. When a statement is struck, whatever is shown to be built on it falls too, and nothing else does.
-   What has left the record never comes back.
+   What has left the record never comes back, even by `undo` after a wrong key that was upheld.
 5. The court learns how a witness knows something only when the Beadle or I ask.
 6. Every trial can be won in the time allowed, against the Beadle, and none is won by doing nothing.
 7. A line that the court can't understand, or can't act on, costs me nothing.
 8. What a waiting witness would say has no effect on any ruling, tally or verdict until I call them.
 9. When the Beadle sits down, no ground applies to any statement still standing for the goose.
 10. Once a move has been taken back, the hearing goes on exactly as if I had never made it, except
-    that my `undo` is spent.
+    that my `undo` is spent. Only `undo` itself and the hints may depend on that.
 11. At most one move is taken back in a hearing, and an `undo` that's refused changes nothing.
+12. If a hint doesn't say to start over, then doing as the hints say, `undo` included, clears her.
 
 ## Other rules
 - An obstacle still counts once the witness who mentioned it is struck. It serves either side,
@@ -53,8 +51,10 @@
 - A question that's asked twice is read back, and takes no time. Hints take none either.
 - Marjorie's plan is one scripted defense, calls included. It wins if it clears her in time and
   against the Beadle, in its usual order or with one move kept for last. She prefers the usual order,
-  and then to keep back the latest move that will do. Once it can't win, every hint says to start
-  over. She says that I can rest only if she would be cleared after his turn.
+  and then to keep back the latest move that will do. She says that I can rest only if she would be
+  cleared after his turn.
+- She says to type `undo`, and suggests nothing else, exactly when her plan can't win from here, `undo`
+  would be granted, and her plan would win after it. Whenever else it can't win, she says to start over.
 - A move or a call that's begun before tea is heard in full. His turn and the judgment follow at once.
 - `next` and `again` work at any time, whatever the verdict. Nothing is saved between runs.
 - `undo` takes back the last move that took time, if that was a question or an objection and put no

@@ -41,8 +41,9 @@ since what has left the record never comes back. If it's refused, it's still you
 give you a fresh one.
 
 Marjorie has one plan for each trial, and `hint` gives its next move. A move that's begun before tea is
-heard in full, so when time is short she may keep one of her moves for last. She looks for no other
-plan, so when she says to start over, there may still be a way to win.
+heard in full, so when time is short she may keep one of her moves for last. If her plan can't win
+from here, but would after `undo`, she tells you to type that. She looks for no other plan, so when she
+says to start over, there may still be a way to win.
 
 When you rest, or tea comes, the Beadle asks and presses everyone who still speaks for the goose, and
 objects wherever a ground applies. He can use any obstacle that you have brought out, and you can't
@@ -73,7 +74,8 @@ These hold for any trial, in any order of play:
   `again` and `next` can remove a strike.
 - `undo` is granted exactly when the court is sitting, it isn't spent, and the last move that took
   time was a question or an objection that put no statement out. The hearing, clock and all, is then
-  as it was before that move, and every line but `undo` gets the reply that it would have had.
+  as it was before that move, and every line but `undo` gets the reply that it would have had, except
+  that a hint no longer says to undo.
 - Once `undo` is spent, only `again` or `next` renews it. An `undo` that's refused changes nothing.
 - A move that you type is made just once, and ends the hearing only if it uses up your time. Then, or
   when you `rest`, the Beadle has his one turn, and the record stays as he leaves it.

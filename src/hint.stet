@@ -1,6 +1,7 @@
 // The goose has a view on how her defense should be run, but no words for it.
 import ./hearing { Hearing, after_the_beadle }
 import ./trial { Move }
+import ./undo { Undo }
 
 // The first move of the scripted defense that's still open to the advocate. The move at position
 // `kept` in the script, if one is given, is kept for last.
@@ -59,14 +60,24 @@ fn winning_move(hearing: Hearing) -> Move? {
   none
 }
 
+// True if `undo` would be granted, and her plan would win after it.
+fn wins_after_undo(take hearing: Hearing, take undo: Undo) -> Bool {
+  _ = undo.take_back(edit hearing) catch _ { return false }
+  survives_the_beadle(hearing) or winning_move(hearing) is not none
+}
+
 const ready_to_rest = "Marjorie is already standing by the door. You can rest your case."
 
-pub fn consult(hearing: Hearing) -> Text {
+pub const take_it_back =
+  "Marjorie walks backward, pointedly, into the clerk. She would like you to type undo."
+
+pub fn consult(hearing: Hearing, undo: Undo) -> Text {
   require not hearing.has_beadle_spoken
   claim (result == ready_to_rest) == after_the_beadle(hearing).clears_the_goose()
 
   if survives_the_beadle(hearing) { return ready_to_rest }
   if winning_move(hearing) is some(move) { return gesture(hearing, move) }
+  if wins_after_undo(hearing, undo) { return take_it_back }
 
   move = suggestion(hearing)
     else return "Marjorie puts her head under her wing. She was counting on a statement that has gone, or soon will. Find another way, or type again to start over."

@@ -7,14 +7,14 @@ import ./trial { Trial }
 test "following the goose wins every trial" {
   var hearing = Hearing(docket.trials[each(0..docket.trials.size)])
   while suggestion(hearing) is some(move) { expect hearing.play(move) is :answered | :upheld }
-  expect consult(hearing).contains("You can rest your case.")
+  expect consult(hearing, :spent).contains("You can rest your case.")
 }
 
 test "she skips what has been done, and doesn't name the ground" {
-  expect consult(lady_day_after([])).contains("where statement 2 came from")
-  expect consult(lady_day_after([:ask(3), :ask(2), :ask(1)])).contains("more to be had")
+  expect consult(lady_day_after([]), :spent).contains("where statement 2 came from")
+  expect consult(lady_day_after([:ask(3), :ask(2), :ask(1)]), :spent).contains("more to be had")
 
-  hint = consult(lady_day_after([:ask(3), :ask(2), :ask(1), :press(1)]))
+  hint = consult(lady_day_after([:ask(3), :ask(2), :ask(1), :press(1)]), :spent)
   expect hint.contains("be rid of statement 2") and not hint.contains("blind")
 }
 
@@ -22,21 +22,21 @@ test "she says so when her alibi has been thrown away" {
   var hearing = Hearing(Trial { ..docket.trials[2], minutes: 60 })
   moves: List<Move> = [:ask(0), :ask(13), :object(0, :hearsay)]
   for move in moves + hearing.trial.defense { _ = hearing.play(move) }
-  expect consult(hearing).contains("start over")
+  expect consult(hearing, :spent).contains("start over")
 }
 
 test "she says so at once, and not only after the court would have risen" {
   var hearing = Hearing(docket.trials[2])
   moves: List<Move> = [:ask(0), :ask(13), :object(0, :hearsay)]
   for move in moves { _ = hearing.play(move) }
-  expect consult(hearing).contains("start over")
+  expect consult(hearing, :spent).contains("start over")
 }
 
 test "she doesn't count on a statement that the Beadle will have struck" {
   defense = docket.trials[1].defense
   hearing = midsummer_after(defense[..defense.size - 1])
   expect hearing.clears_the_goose()
-  expect consult(hearing)
+  expect consult(hearing, :spent)
     == "Marjorie goes and honks under the door. She would like you to call Wilf."
 }
 
@@ -78,7 +78,7 @@ test "whatever was done before, she warns exactly when doing as she says would l
   will_win = plan_wins(hearing)
   var hints = List<Text>()
   while hearing.minutes_left > 0 {
-    hint = consult(hearing)
+    hint = consult(hearing, :spent)
     hints.push(hint)
     var rested = copy hearing
     _ = rested.hear_the_beadle()
@@ -99,13 +99,13 @@ test "whatever was done before, she warns exactly when doing as she says would l
 test "however short the time, she warns exactly when no order of her plan wins" {
   trial = docket.trials[each(0..docket.trials.size)]
   hearing = Hearing(Trial { ..trial, minutes: each(1..=trial.minutes) })
-  expect consult(hearing).contains("start over") == not plan_wins(hearing)
+  expect consult(hearing, :spent).contains("start over") == not plan_wins(hearing)
 }
 
 test "while the usual order wins, she keeps to it" {
   var hearing = Hearing(docket.trials[each(0..docket.trials.size)])
   for move in copy hearing.trial.defense {
-    expect consult(hearing) == gesture(hearing, move)
+    expect consult(hearing, :spent) == gesture(hearing, move)
     _ = hearing.play(move)
   }
 }

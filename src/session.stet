@@ -151,7 +151,8 @@ pub fn Session.respond(edit self, edit out: Page, line: Str) {
 }
 
 // True if `line` gets the same reply, and leaves the same game, whatever has become of the `undo`.
-// So once a move is taken back, the hearing goes on as if it had never been made.
+// So once a move is taken back, the hearing goes on as if it had never been made. A hint may
+// differ, but only by saying to use the `undo`.
 pub fn only_undo_looks_back(game: Session, line: Str) -> ProofOnly<Bool> {
   claim result
 
@@ -159,9 +160,11 @@ pub fn only_undo_looks_back(game: Session, line: Str) -> ProofOnly<Bool> {
   var reply = Page(), other_reply = Page()
   one.respond(edit reply, line)
   other.respond(edit other_reply, line)
+  spec suggests_undo =
+    game.phase == :sitting and hint.consult(game.hearing, game.undo) == hint.take_it_back
   proof_only(
     understood(line) == :undo
-      or (reply == other_reply
+      or ((reply == other_reply or (understood(line) == :hint and suggests_undo))
         and one.position == other.position
         and one.hearing == other.hearing
         and one.phase == other.phase)
@@ -192,7 +195,7 @@ fn Session.obey(edit self, edit out: Page, order: Command) {
     :record => clerk.write_record(edit out, @hearing)
     :notes => clerk.write_notes(edit out, @hearing)
     :witnesses => clerk.write_witnesses(edit out, @hearing.still_waiting())
-    :hint => out.paragraph(hint.consult(@hearing))
+    :hint => out.paragraph(hint.consult(@hearing, @undo))
     :again => self = open_trial(edit out, @position)
     :next if @is_last() => out.paragraph("That is all the charges there are. For now.")
     :next => self = open_trial(edit out, @position + 1)

@@ -365,7 +365,8 @@ fn Session.hinted_line(self) -> Text {
   for ground in Ground.all {
     scratch = copy self
     line = "object {number} {ground.name}"
-    if scratch.say(line).contains("Upheld.") { return line }
+    ruling = scratch.say(line).cut_text("The hearing is over.").0
+    if ruling.contains("Upheld.") { return line }
   }
 
   panic("no ground applies")
@@ -383,9 +384,11 @@ test "the hints win Christmas, and the same moves lose with one question too man
   expect won.contains("NOT GUILTY") and won.contains("get down from the table")
   expect not won.contains("could not see")
 
-  lines.insert(each(0..=lines.size), "ask 8, press 8")
+  at = each(0..=lines.size)
+  remedy = if at == lines.size { "type undo" } else { "start over" }
+  lines.insert(at, "ask 8, press 8")
   _ = game.say("again, {lines.join(",")}")
-  expect game.phase == :sitting and game.say("hint").contains("start over")
+  expect game.phase == :sitting and game.say("hint").contains(remedy)
 
   lost = game.say("rest")
   expect beadle_says(lost)
@@ -583,6 +586,7 @@ test "every reply is what it would have been without the move that was taken bac
       } else {
         before = replayed(diary.position, diary.lines)
         var plain = copy before, expected = Page()
+        if order == :hint and diary.is_spent { plain.undo = :spent }
         plain.respond(edit expected, line)
         expect out.lines == expected.lines
 
