@@ -708,3 +708,40 @@ test "whatever is typed, a hint that doesn't say to start over leads to her acqu
     if game.phase == :sitting { game.expect_sound_hints() }
   }
 }
+
+test "next is refused in the middle of a hearing, and next trial leaves it" {
+  var game = open_at(lady_day)
+  expect game.say("a 3, a 4, a 2, p 2, o 2 b").contains("[31 minutes")
+
+  before = copy game
+  for _ in 0..2 {
+    reply = game.say("next")
+    expect game == before
+    expect reply.contains("can rest") and reply.contains("type next trial")
+    expect reply.contains("[31 minutes")
+  }
+
+  expect game.say("record").contains("2. [STRUCK as blind]")
+  opening = game.say("next trial")
+  expect opening.starts_with("MIDSUMMER") and opening.contains("[35 minutes")
+}
+
+test "undo reaches past a next that was refused" {
+  var game = open_at(lady_day)
+  expect game.say("a 3, next, undo").contains("[40 minutes") and game.position == lady_day
+}
+
+test "next goes on if none of my minutes are used, or judgment has been given" {
+  var game = open_at(lady_day)
+  lines = each("", "a 99, hint", "a 3, undo", "a 3, rest")
+  expect game.say("{lines}, {each("next", "next trial")}").starts_with("MIDSUMMER")
+  expect game == open_at(midsummer)
+}
+
+test "no trial follows Christmas, however it's asked for" {
+  var game = open_at(christmas)
+  _ = game.say("a 1")
+  for line in ["next", "next trial"] {
+    expect game.say(line).starts_with("That is all the charges there are. For now. [34 minutes")
+  }
+}
