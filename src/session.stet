@@ -52,6 +52,11 @@ spec fn understood(line: Str) -> Command? {
   command.parse(line) catch _ { return none }
 }
 
+// True if some of the advocate's minutes are used, and no judgment has been given.
+spec fn Session.is_under_way(self) -> Bool {
+  @phase == :sitting and @hearing.minutes_left < @hearing.trial.minutes
+}
+
 // True of a command that only reads, or that the court can't act on.
 spec fn Session.is_free(self, order: Command) -> Bool {
   match order {
@@ -100,8 +105,9 @@ pub fn Session.respond(edit self, edit out: Page, line: Str) {
       or self == old self
   }
 
-  // The advocate's work is lost only by asking for another hearing, or by `undo`.
-  claim if order is not some(:again | :next) {
+  // The advocate's work is lost only by asking for another hearing, or by `undo`. While a hearing
+  // is under way, `next` alone doesn't ask for another.
+  claim if order != :again and (order != :next or (old self).is_under_way()) {
     @position == old @position
       and (order == :undo or (old @hearing.record).leads_to(@hearing.record))
   }
