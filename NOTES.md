@@ -20,6 +20,7 @@ None.
     that my `undo` is spent. Only `undo` itself and the hints may depend on that.
 11. At most one move is taken back in a hearing, and an `undo` that's refused changes nothing.
 12. If a hint doesn't say to start over, then doing as the hints say, `undo` included, clears her.
+13. `next` alone never drops a hearing in which my minutes are used and no judgment has been given.
 
 ## Other rules
 - An obstacle still counts once the witness who mentioned it is struck. It serves either side,
@@ -56,14 +57,16 @@ None.
 - She says to type `undo`, and suggests nothing else, exactly when her plan can't win from here, `undo`
   would be granted, and her plan would win after it. Whenever else it can't win, she says to start over.
 - A move or a call that's begun before tea is heard in full. His turn and the judgment follow at once.
-- `next` and `again` work at any time, whatever the verdict. Nothing is saved between runs.
+- `next trial` and `again` work at any time, whatever the verdict. Nothing is saved between runs.
+- Minutes that `undo` gave back aren't used, so they don't stop `next`. At Christmas, `next` and
+  `next trial` always say that there are no more charges.
 - `undo` takes back the last move that took time, if that was a question or an objection and put no
   statement out. It never reaches past that move to an earlier one. It gives back the minutes, takes
   none itself, and names the move and any tally that has moved.
 - A refused `undo` gives the first of these reasons that applies: the hearing is over (even if the
   slip itself brought tea), it's spent, I haven't moved, I called a witness, or a statement went out.
-- `again` gives me a fresh `undo`, and so does `next`, unless there's no next trial.
-- `rest`, `again`, `next`, `undo` and `quit` can't be undone, so they have to be all that the line
-  says, apart from punctuation, an opening "I" or a form such as "I rest my case". "Next statement"
-  and "undo 5" aren't understood.
+- `again` gives me a fresh `undo`, and so does going on to the next trial.
+- `rest`, `again`, `next`, `next trial`, `undo` and `quit` can't be undone, so they have to be all that
+  the line says, apart from punctuation, an opening "I" or a form such as "I rest my case". "Next
+  statement" and "undo 5" aren't understood.
 - Quitting, or the end of the input, leaves without a judgment.

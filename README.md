@@ -28,7 +28,10 @@ Type one command on each line. This opening brings down three witnesses with one
 | `hint` | consults the goose | |
 | `undo` | takes back your last question or objection, once in each hearing | |
 | `rest` | ends the hearing, for the Beadle's turn and the judgment | |
-| `again`, `next`, `help`, `quit` | | |
+| `again` | starts this trial over | |
+| `next` | goes on to the next trial, unless this one is under way | |
+| `next trial` | goes on at any time, leaving this one unfinished | |
+| `help`, `quit` | | |
 
 `o 2 b` is short for `object 2 blind`, and `a` and `p` work likewise. A count is proved if the
 sources against her outnumber those for her by two. The court knows only what has been brought out,
@@ -37,8 +40,12 @@ so repeaters count as one source, and statements topple, only once somebody has 
 `undo` gives you back the minutes of your last move, and the court forgets it. Only a move that took
 time counts, so you can read or take a hint first. It can't take back a call, or anything once the
 hearing is over. Nor can it take back an upheld objection, or a question that toppled a statement,
-since what has left the record never comes back. If it's refused, it's still yours. `again` and `next`
-give you a fresh one.
+since what has left the record never comes back. If it's refused, it's still yours. Each new hearing
+gives you a fresh one.
+
+While the court is sitting and any of your minutes are used, `next` is refused, at no cost. You can
+`rest`, or type `next trial`, and nothing else on that line, to leave the trial unfinished. Nothing
+leads back to an earlier trial, and none follows Christmas.
 
 Marjorie has one plan for each trial, and `hint` gives its next move. A move that's begun before tea is
 heard in full, so when time is short she may keep one of her moves for last. If her plan can't win
@@ -70,13 +77,15 @@ These hold for any trial, in any order of play:
   stand for the goose, and strikes one only on a ground that applies. When he sits down, each of hers
   that's left has been asked about, and pressed if it's a sighting, and no ground applies to it.
 - A witness answers only when you or the Beadle ask. A statement is struck only when one of you
-  objects, and the record says which. Only `again`, `next` and `undo` can remove an answer, and only
-  `again` and `next` can remove a strike.
+  objects, and the record says which. Only `again`, `next`, `next trial` and `undo` can remove an
+  answer, and only the first three can remove a strike.
+- `next` alone changes nothing while the court is sitting and any of your minutes are used.
 - `undo` is granted exactly when the court is sitting, it isn't spent, and the last move that took
   time was a question or an objection that put no statement out. The hearing, clock and all, is then
   as it was before that move, and every line but `undo` gets the reply that it would have had, except
   that a hint no longer says to undo.
-- Once `undo` is spent, only `again` or `next` renews it. An `undo` that's refused changes nothing.
+- Once `undo` is spent, only an `again`, `next` or `next trial` that's granted renews it. An `undo`
+  that's refused changes nothing.
 - A move that you type is made just once, and ends the hearing only if it uses up your time. Then, or
   when you `rest`, the Beadle has his one turn, and the record stays as he leaves it.
 - Marjorie says that you can rest exactly when she would be cleared after his turn.
@@ -91,7 +100,8 @@ These hold for any trial, in any order of play:
 The proofs begin once a line has been read as a command, take a script's facts as given, and stop
 before the sentences are put on the page. These are only tested:
 - Reading commands, and that no stray phrase is taken for one that ends or abandons a hearing.
-- That `again` and `next` open the right trial, with a full clock and nothing asked or struck.
+- That `again`, `next` and `next trial` open the right trial, with a full clock and nothing asked or
+  struck.
 - Putting the judgment and the clerk's record together: that each survivor is quoted once, under its
   own count and side, that nothing else is quoted, and that each count gets its own tally, conclusion
   and penalty. These, and what's announced after each move, are compared with a plain model on

@@ -14,6 +14,7 @@ pub type Command =
   | rest
   | again
   | next
+  | next_trial
   | quit
 
 pub table Mistake | advice: Str {
@@ -58,6 +59,7 @@ fn final_command(phrase: Str) -> Command? {
     "undo" => :undo
     "again" => :again
     "next" => :next
+    "next trial" => :next_trial
     "quit" | "exit" => :quit
     else => none
   }

@@ -15,6 +15,7 @@ test "each word and its short forms give their own command" {
   expect parse(each("help", "rules", "?")) == :help
   expect parse(each("rest", "I rest", "rest my case", "Rest the case!")) == :rest
   expect parse("again") == :again and parse("Next!") == :next
+  expect parse(each("next trial", " Next  trial! ")) == :next_trial
   expect parse(each("undo", "UNDO", " Undo! ", "I undo")) == :undo
   expect parse(each("quit", "exit", "I quit")) == :quit
 }
@@ -51,10 +52,11 @@ fn without_formalities(line: Str) -> Text {
 }
 
 test "a line can end the hearing or throw it away only if it says nothing else" {
-  vocabulary = fillers + ["", "2", "case", "rest", "again", "next", "quit", "exit"]
+  vocabulary = fillers + ["", "2", "case", "rest", "again", "next", "trial", "quit", "exit"]
   pairs = vocabulary.flat_map(first => vocabulary.map(second => "{first} {second}"))
   for line in pairs.flat_map(start => pairs.map(end => "{start} {end}")) {
     order = parse(line) catch _ { continue }
+    if order == :next_trial { expect without_formalities(line) == "next trial" }
     if order is :rest | :again | :next | :quit {
       expect without_formalities(line) is "rest" | "again" | "next" | "quit" | "exit"
     }

@@ -64,7 +64,8 @@ spec fn Session.is_free(self, order: Command) -> Bool {
     :move(move) => @phase != :sitting or not can_be_heard(@hearing, move)
     :undo => @phase != :sitting or not @undo.is_allowed(@hearing)
     :rest => @phase != :sitting
-    :next => @position == docket.trials.size - 1
+    :next => @position == docket.trials.size - 1 or @is_under_way()
+    :next_trial => @position == docket.trials.size - 1
     :again | :quit => false
   }
 }
@@ -100,20 +101,21 @@ pub fn Session.respond(edit self, edit out: Page, line: Str) {
 
   // Nobody comes in from outside unless this line calls them.
   claim every at in @hearing.trial.testimony.size..@hearing.record.entries.size {
-    (order is not some(:again | :next) and at < old @hearing.record.entries.size)
+    (order is not some(:again | :next | :next_trial) and at < old @hearing.record.entries.size)
       or order == :move(:call(@hearing.record.entries[at].statement.witness))
       or self == old self
   }
 
   // The advocate's work is lost only by asking for another hearing, or by `undo`. While a hearing
   // is under way, `next` alone doesn't ask for another.
-  claim if order != :again and (order != :next or (old self).is_under_way()) {
+  claim if order is not some(:again | :next_trial)
+      and (order != :next or (old self).is_under_way()) {
     @position == old @position
       and (order == :undo or (old @hearing.record).leads_to(@hearing.record))
   }
 
   // What has left the record never comes back in that hearing, even by `undo`.
-  claim if order is not some(:again | :next) {
+  claim if order is not some(:again | :next | :next_trial) {
     every at in 0..old @hearing.record.entries.size {
       if @hearing.record.survives(at) { (old @hearing.record).survives(at) }
     }
@@ -129,7 +131,7 @@ pub fn Session.respond(edit self, edit out: Page, line: Str) {
   claim if order is some(given) and not (old self).is_free(given) {
     match given {
       :move(move) if old @undo != :spent => @undo == :unused(move, old @hearing)
-      :again | :next => @undo == :no_move_yet
+      :again | :next | :next_trial => @undo == :no_move_yet
       :undo => @undo == :spent
       else => @undo == old @undo
     }
@@ -203,8 +205,12 @@ fn Session.obey(edit self, edit out: Page, order: Command) {
     :witnesses => clerk.write_witnesses(edit out, @hearing.still_waiting())
     :hint => out.paragraph(hint.consult(@hearing, @undo))
     :again => self = open_trial(edit out, @position)
-    :next if @is_last() => out.paragraph("That is all the charges there are. For now.")
-    :next => self = open_trial(edit out, @position + 1)
+    :next | :next_trial if @is_last() =>
+      out.paragraph("That is all the charges there are. For now.")
+    :next if @phase == :sitting and @hearing.minutes_left < @hearing.trial.minutes => out.paragraph(
+      "The court is still sitting. You can rest, and hear the judgment, or type next trial to leave this one unfinished."
+    )
+    :next | :next_trial => self = open_trial(edit out, @position + 1)
     :help => write_help(edit out)
     :quit => {
       out.paragraph("The court is adjourned. Marjorie follows you home.")
@@ -277,7 +283,12 @@ fn write_help(edit out: Page) {
   out.item("  hint              ", "consult your client")
   out.item("  undo              ", "take back your last question or objection (once)")
   out.item("  rest              ", "stop there, and hear the Beadle and the judgment")
-  out.item("  again, next       ", "start this trial over, or go on to the next")
+  out.item("  again             ", "start this trial over")
+  out.item(
+    "  next              ",
+    "go on to the next trial, unless you have used minutes in this one and it's yet to be judged",
+  )
+  out.item("  next trial        ", "go on at any time, leaving this one unfinished")
   out.item("  help, quit        ", "read this again, or leave")
 
   out.paragraph("The grounds for an objection:")

@@ -14,7 +14,7 @@ type Step =
   | word(Word)
   | anything(Text)
 
-type Word = record | notes | witnesses | hint | help | undo | rest | again | next
+type Word = record | notes | witnesses | hint | help | undo | rest | again | next | next_trial
 
 fn Step.lines(self) -> List<Text> {
   match self {
@@ -23,7 +23,7 @@ fn Step.lines(self) -> List<Text> {
     :object(number, ground) => ["object {number} {ground.name}"]
     :examine(number, ground) => ["a {number}", "p {number}", "o {number} {ground.name}"]
     :call(person) => ["call {person.short_name}"]
-    :word(word) => [word.name]
+    :word(word) => [word.name.replace("_", " ")]
     :anything(text) => [text]
   }
 }
@@ -154,6 +154,12 @@ test "the help explains undo" {
   help = first_reply(0, "help")
   expect help.contains("undo take back your last question or objection (once)")
   expect help.contains("You get its minutes back") and help.contains("put a statement out")
+}
+
+test "the help explains next and next trial" {
+  help = first_reply(0, "help")
+  expect help.contains("next go on to the next trial, unless you have used minutes")
+  expect help.contains("next trial go on at any time, leaving this one unfinished")
 }
 
 test "each command that only reads, and each mistake, gets its own reply" {
@@ -451,14 +457,14 @@ test "there is one undo in each hearing" {
 }
 
 test "a next that's refused gives no fresh undo" {
-  var game = open_at(christmas)
+  var game = open_at(each(lady_day, christmas))
   _ = game.say("a 1, undo, a 1, next")
   game.expect_no_undo("You have had your undo")
 }
 
 test "a move in an earlier hearing can't be taken back" {
   var game = open_at(lady_day)
-  _ = game.say("a 3, {each("again", "next")}")
+  _ = game.say("a 3, {each("again", "next trial")}")
   game.expect_no_undo("You have made no move yet.")
 }
 
