@@ -751,3 +751,30 @@ test "no trial follows Christmas, however it's asked for" {
     expect game.say(line).starts_with("That is all the charges there are. For now. [34 minutes")
   }
 }
+
+test "at Christmas, witnesses are called by their whole names" {
+  var game = open_at(christmas)
+  fenn = game.say("call Dr Fenn")
+  expect fenn.contains("15. Dr Fenn") and fenn.contains("[32 minutes")
+  jem = game.say("CALL JEM DRAY")
+  expect jem.contains("16. Jem Dray") and jem.contains("[29 minutes")
+  expect game.say("call fenn").contains("already been called")
+
+  refusal = game.say("call Dray")
+  expect refusal.contains("Nat and Annie") and refusal.contains("[29 minutes")
+  expect not refusal.contains("Jem") and not refusal.contains("Fenn")
+  expect game.say("call Old Nat, call Ribbon Annie").contains("[23 minutes")
+}
+
+test "Tuck isn't enough to call Wilf, and the refusal says what is" {
+  var game = open_at(midsummer)
+  for line in ["call Tuck", "call Mr Tuck"] {
+    refusal = game.say(line)
+    expect refusal.contains("Wilf") and refusal.contains("[35 minutes")
+    expect not refusal.contains("Nobody")
+  }
+
+  called = game.say("call Wilf Tuck")
+  expect called.contains("12. Wilf Tuck") and called.contains("[32 minutes")
+  expect game.say("call Tuck").contains("Nobody is waiting outside.")
+}
