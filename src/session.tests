@@ -778,3 +778,40 @@ test "Tuck isn't enough to call Wilf, and the refusal says what is" {
   expect called.contains("12. Wilf Tuck") and called.contains("[32 minutes")
   expect game.say("call Tuck").contains("Nobody is waiting outside.")
 }
+
+test "what I'm heard to say in calling a witness can be typed, with the same effect" {
+  position = each(midsummer, christmas)
+  waiting = docket.trials[position].waiting
+  name = waiting[each(0..waiting.size)].statement.witness.short_name
+  reply = first_reply(position, "call {name}")
+  said = reply.split('"').get(1) else panic("nobody speaks")
+  expect first_reply(position, each(copy said, said.lower_ascii(), said.upper_ascii())) == reply
+}
+
+test "a call is heard for just the names of those who wait, and otherwise lists them" {
+  var opened = open_at(each(0..docket.trials.size)), waiting = List<Villager>()
+  for given in copy opened.hearing.trial.waiting {
+    person = given.statement.witness
+    if each(true, false) {
+      waiting.push(person)
+    } else {
+      _ = opened.say("call {person.short_name}")
+    }
+  }
+
+  titles = Villager.all.map(person => copy person.title)
+  words = titles.join(" ").words().map(word => copy word)
+  for name in titles + words + ["", "nobody", "Jem Fenn", "Jem Nat Annie"] {
+    var game = copy opened
+    reply = game.say("call {name}")
+    if waiting.first_where(person => name == person.title or name == person.short_name)
+        is some(person) {
+      expect reply.contains("Call {person.title}!")
+    } else {
+      expect game == opened
+      expect Set.of(Villager.all.filter(person => reply.contains(person.short_name)))
+        == Set.of(waiting)
+      expect reply.contains("Nobody is waiting") == waiting.is_empty()
+    }
+  }
+}
