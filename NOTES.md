@@ -27,8 +27,10 @@ None.
   whoever brought it out.
 - A called witness's statement takes the next unused number. They are one source with those who are
   shown to be repeating them, but those who had it from them outside court don't fall with them.
-- `call` takes the one-word name that `witnesses` gives, in capitals or not. An unknown name, or
-  somebody who has been called, is refused. `again` sends everyone back outside.
+- `call` takes either name that `witnesses` gives, the one-word name or the whole one, in capitals or
+  not. Any other part of a name, such as "Tuck" for Wilf, is refused, and so is somebody who has been
+  called. The reply then lists the one-word names of those who still wait, or says that nobody does.
+- `again` sends everyone back outside.
 - `witnesses` gives the count that each would speak to and what they'd say, but not how they know.
 - The Beadle's turn comes once, after `rest` or tea. It takes none of my time, and I can't reply.
 - He asks and presses the goose's standing witnesses in number order, skipping what's been answered.

@@ -23,7 +23,7 @@ Type one command on each line. This opening brings down three witnesses with one
 | `press N` | asks an eyewitness where they were, and when | 1 |
 | `object N GROUND` | tries to have it struck as `hearsay`, `guesswork`, `blind` (they had no view) or `stale` (it was another day) | 5 |
 | `witnesses` | lists who waits outside, and what they'd say | |
-| `call NAME` | enters their statement for the goose | 3 |
+| `call NAME` | enters their statement for the goose, as in `call Fenn` or `call Dr Fenn` | 3 |
 | `record`, `notes` | reads back the statements, or the answers so far | |
 | `hint` | consults the goose | |
 | `undo` | takes back your last question or objection, once in each hearing | |
@@ -111,7 +111,8 @@ before the sentences are put on the page. These are only tested:
 - The order of the Beadle's moves, which is compared with a plain model too, and that each tally
   carries his warning when it should.
 - That the Beadle's turn, and all that's printed of the hearing and the judgment, are the same
-  whatever those who were never called would say. The list that `witnesses` gives.
+  whatever those who were never called would say. The list that `witnesses` gives, and the names
+  that follow a refused call.
 - That nothing said in court depends on an answer that hasn't been asked for. Hints are the
   exception, since the goose knows the script.
 - That each script's facts agree with its prose: whom a witness names, and their place and day. A

@@ -88,9 +88,19 @@ pub fn source_note(record: Record, entry: Entry) -> Text {
   }
 }
 
+const nobody_waits = "Nobody is waiting outside."
+
+// Says what names would do, after a call that was refused.
+pub fn write_names(edit out: Page, waiting: [Statement]) {
+  names = waiting.map(statement => copy statement.witness.short_name)
+  out.paragraph(
+    if names.is_empty() { nobody_waits } else { "Waiting outside: {page.listed(names)}." }
+  )
+}
+
 pub fn write_witnesses(edit out: Page, waiting: [Statement]) {
   if waiting.is_empty() {
-    out.paragraph("Nobody is waiting outside.")
+    out.paragraph(nobody_waits)
     return
   }
 

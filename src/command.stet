@@ -21,7 +21,7 @@ pub table Mistake | advice: Str {
   unknown         | "The magistrate does not follow you. Type help for what you can say."
   no_number       | "Which statement? Give one number, as in: ask 2"
   no_ground       | "On which ground: hearsay, guesswork, blind or stale? As in: object 2 hearsay"
-  no_name         | "Call whom? Give one name. Type witnesses to see who is waiting."
+  no_name         | "Call whom?"
 }
 
 // These are skipped, so that "I object to statement 3 as hearsay!" is understood.
@@ -39,8 +39,7 @@ pub fn parse(line: Str) -> Command {
     ["press" | "p", number] => :move(:press(position(number)))
     ["object" | "objection" | "o", number, ground] =>
       :move(:object(position(number), named_ground(ground)))
-    ["call", name] => :move(:call(named_villager(name)))
-    ["call", ..] => fail Mistake.no_name
+    ["call", ..] => :move(:call(named_villager(words[1..].join(" "))))
     ["object" | "objection" | "o", ..] => fail Mistake.no_ground
     ["ask" | "a" | "press" | "p", ..] => fail Mistake.no_number
     ["record" | "r"] => :record
@@ -77,7 +76,9 @@ fn named_ground(word: Str) -> Ground {
   Ground.all.first_where(ground => ground.name.starts_with(word)) else fail Mistake.no_ground
 }
 
-fn named_villager(word: Str) -> Villager {
-  Villager.all.first_where(person => person.short_name.equals_no_case_ascii(word))
-    else fail Mistake.no_name
+fn named_villager(name: Str) -> Villager {
+  Villager.all.first_where(
+    person => person.short_name.equals_no_case_ascii(name)
+      or person.title.equals_no_case_ascii(name)
+  ) else fail Mistake.no_name
 }

@@ -63,9 +63,9 @@ test "a line can end the hearing or throw it away only if it says nothing else" 
   }
 }
 
-test "everyone can be called by their own short name, in capitals or not" {
+test "everyone can be called by their own title or short name, in capitals or not" {
   person = each(Villager.all)
-  name = person.short_name
+  name = each(person.title, person.short_name)
   expect parse("call {each(copy name, name.lower_ascii(), name.upper_ascii())}")
     == :move(:call(person))
 }

@@ -128,11 +128,12 @@ fn write_refusal(edit out: Page, hearing: Hearing, move: Move, reason: Refusal) 
     :not_an_eyewitness =>
       "Only an eyewitness can be pressed, and this one admits to seeing nothing."
     :already_out => "Statement {subject(move) + 1} is already out of the record."
-    :not_waiting => "Nobody of that name is waiting outside."
+    :not_waiting => "You cannot call anyone by that name."
     :already_called => "That witness has already been called, and once was felt to be enough."
   })
 
   if reason == :already_answered { clerk.write_answers(edit out, hearing, subject(move)) }
+  if move is :call(_) { clerk.write_names(edit out, hearing.still_waiting()) }
 }
 
 // The witness who has just been called has the last statement in the record.

@@ -76,7 +76,8 @@ test "a call enters the statement and moves the tally, without saying how the wi
 
   play(edit again, edit hearing, :call(:brother))
   expect unwrapped(again).starts_with("That witness has already been called")
-  expect told([], :call(:brother)) == "Nobody of that name is waiting outside."
+  expect told([], :call(:brother))
+    == "You cannot call anyone by that name. Nobody is waiting outside."
 }
 
 test "a ruling gives the reason that fits the witness" {

@@ -154,7 +154,11 @@ pub fn Session.respond(edit self, edit out: Page, line: Str) {
 
   if line.is_blank() { return }
 
-  _ = @obey(edit out, command.parse(line)) catch mistake { out.paragraph(mistake.advice) }
+  _ = @obey(edit out, command.parse(line)) catch mistake {
+    out.paragraph(mistake.advice)
+    if mistake == :no_name { clerk.write_names(edit out, @hearing.still_waiting()) }
+  }
+
   @write_prompt(edit out)
 }
 

@@ -332,7 +332,7 @@ test "at Michaelmas his question topples an alibi whose footing was struck" {
 test "at Lady Day nobody waits, and the Beadle has nothing to ask" {
   var game = open_at(lady_day)
   expect game.say("witnesses").starts_with("Nobody is waiting outside. [40 minutes")
-  expect game.say("call wilf").starts_with("Nobody of that name is waiting outside. [40 minutes")
+  expect game.say("call wilf").contains("that name. Nobody is waiting outside. [40 minutes")
   reply = game.say("a 3, a 4, a 2, p 2, o 2 b, a 5, o 5 g, a 6, o 6 h, rest")
   expect beadle_says(reply) == ["I have nothing to ask"] and reply.contains("NOT GUILTY")
 }

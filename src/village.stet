@@ -1,5 +1,5 @@
 // Everyone who gives evidence, or whose account a witness repeats. A witness is called by their
-// short name.
+// title or their short name.
 pub table Villager | title: Str       | short_name: Str | role: Str {
   baker            | "Mr Bannock"     | "Bannock"       | "the baker"
   postmistress     | "Mrs Pell"       | "Pell"          | "the postmistress"
