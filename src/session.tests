@@ -815,3 +815,14 @@ test "a call is heard for just the names of those who wait, and otherwise lists 
     }
   }
 }
+
+test "an objection's ground may come first, and alone it gets asked for its number" {
+  var game = open_at(lady_day)
+  _ = game.say("ask 3")
+  advice = game.say("object hearsay")
+  expect advice.starts_with("Which statement?") and advice.contains("as in: object 2 hearsay")
+  expect advice.contains("[39 minutes")
+
+  ruling = game.say("object hearsay 3")
+  expect ruling.contains("Upheld.") and ruling.contains("[34 minutes")
+}
