@@ -35,6 +35,25 @@ test "an objection needs exactly one ground" {
   expect parse("object 2 {each("", "rudeness", "hearsay stale")}") fails :no_ground
 }
 
+test "an objection's parts come in any order, and the advice asks for the one that's lacking" {
+  verb = each("object", "objection", "o", "I object to")
+  ground = each(Ground.all)
+  named = each(ground.name, ground.name[..1], "as {ground.name}")
+  (number, reason, lacking) = each<(Text, Text, Text?)>(
+    ("3", named, none),
+    (each("", "0", "-1", "three", "3 4"), named, "Which statement?"),
+    ("3", each("", "rudeness", "4", "hearsay stale"), "On which ground"),
+  )
+
+  order = parse(each("{verb} {number} {reason}", "{verb} {reason} {number}")) catch mistake {
+    expect lacking is some(question) and mistake.advice.starts_with(question)
+    expect mistake.advice.ends_with("object 2 hearsay")
+    return
+  }
+
+  expect lacking is none and order == :move(:object(2, ground))
+}
+
 test "anything else isn't understood" {
   expect parse(each("", "the", "rest 2", "quit it", "gänse")) fails :unknown
 }
