@@ -46,6 +46,8 @@ None.
 - Someone who isn't in court is a source like any other, until all who repeat them are struck.
 - "Blind" needs both the witness's place and the obstacle to have come out, in either order. The
   obstacle has to be from the day that the witness speaks of.
+- An objection that doesn't name just one ground is asked for the ground. Otherwise, if it doesn't give
+  just one number, it's asked for that. Either way, the example is an objection.
 - An overruled objection may be made again. One to a statement that's already out isn't heard.
 - The prompt offers `witnesses` and `call` only while somebody is waiting.
 - Testimony for the goose can be struck or toppled like any other.

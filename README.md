@@ -33,7 +33,10 @@ Type one command on each line. This opening brings down three witnesses with one
 | `next trial` | goes on at any time, leaving this one unfinished | |
 | `help`, `quit` | | |
 
-`o 2 b` is short for `object 2 blind`, and `a` and `p` work likewise. A count is proved if the
+`o 2 b` is short for `object 2 blind`, and `a` and `p` work likewise. The ground may come first, as
+in `object blind 2`.
+
+A count is proved if the
 sources against her outnumber those for her by two. The court knows only what has been brought out,
 so repeaters count as one source, and statements topple, only once somebody has asked about them.
 

@@ -20,6 +20,7 @@ pub type Command =
 pub table Mistake | advice: Str {
   unknown         | "The magistrate does not follow you. Type help for what you can say."
   no_number       | "Which statement? Give one number, as in: ask 2"
+  no_target       | "Which statement? Give one number, as in: object 2 hearsay"
   no_ground       | "On which ground: hearsay, guesswork, blind or stale? As in: object 2 hearsay"
   no_name         | "Call whom?"
 }
@@ -35,12 +36,10 @@ pub fn parse(line: Str) -> Command {
 
   words = typed.filter(word => not fillers.has(word))
   match words[..] {
-    ["ask" | "a", number] => :move(:ask(position(number)))
-    ["press" | "p", number] => :move(:press(position(number)))
-    ["object" | "objection" | "o", number, ground] =>
-      :move(:object(position(number), named_ground(ground)))
+    ["ask" | "a", number] if position(number) is some(at) => :move(:ask(at))
+    ["press" | "p", number] if position(number) is some(at) => :move(:press(at))
+    ["object" | "objection" | "o", ..] => :move(objection(words[1..]))
     ["call", ..] => :move(:call(named_villager(words[1..].join(" "))))
-    ["object" | "objection" | "o", ..] => fail Mistake.no_ground
     ["ask" | "a" | "press" | "p", ..] => fail Mistake.no_number
     ["record" | "r"] => :record
     ["notes" | "n"] => :notes
@@ -64,16 +63,24 @@ fn final_command(phrase: Str) -> Command? {
   }
 }
 
+// Takes one number and one ground, in either order, and nothing else.
+fn objection(words: [Str]) -> Move {
+  [ground] = words.filter_map(word => named_ground(word)) else fail Mistake.no_ground
+  [at] = words.filter_map(word => position(word)) else fail Mistake.no_target
+  if words.size > 2 { fail Mistake.no_ground }
+  :object(at, ground)
+}
+
 // The player counts from 1.
-fn position(word: Str) -> Size {
-  number = word.to_int() else fail Mistake.no_number
-  if number < 1 { fail Mistake.no_number }
-  Size.of(number - 1) else fail Mistake.no_number
+fn position(word: Str) -> Size? {
+  number = try word.to_int()
+  if number < 1 { return none }
+  Size.of(number - 1)
 }
 
 // Any beginning of a ground's name will do, since each has its own first letter.
-fn named_ground(word: Str) -> Ground {
-  Ground.all.first_where(ground => ground.name.starts_with(word)) else fail Mistake.no_ground
+fn named_ground(word: Str) -> Ground? {
+  Ground.all.first_where(ground => ground.name.starts_with(word))
 }
 
 fn named_villager(name: Str) -> Villager {

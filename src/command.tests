@@ -32,7 +32,7 @@ test "a question needs exactly one statement's number" {
 }
 
 test "an objection needs exactly one ground" {
-  expect parse("object 2 {each("", "rudeness", "hearsay stale")}") fails :no_ground
+  expect parse("object 2 {each("", "rudeness", "hearsay stale", "not hearsay")}") fails :no_ground
 }
 
 test "an objection's parts come in any order, and the advice asks for the one that's lacking" {
