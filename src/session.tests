@@ -826,3 +826,16 @@ test "an objection's ground may come first, and alone it gets asked for its numb
   ruling = game.say("object hearsay 3")
   expect ruling.contains("Upheld.") and ruling.contains("[34 minutes")
 }
+
+test "a question may end in a question mark, but what can't be undone may not" {
+  var game = open_at(lady_day)
+  expect game.say("ask 3?").contains("[39 minutes")
+
+  before = copy game
+  for line in ["undo?", "rest?", "next trial?"] {
+    expect game.say(line).starts_with("The magistrate does not follow you.") and game == before
+  }
+
+  expect game.say("?").starts_with("You speak for the goose.")
+  expect game.say("object hearsay, object hearsay 3").contains("[34 minutes")
+}
