@@ -12,7 +12,7 @@ test "each word and its short forms give their own command" {
   expect parse(each("notes", "n")) == :notes
   expect parse("witnesses") == :witnesses
   expect parse(each("hint", "goose")) == :hint
-  expect parse(each("help", "rules", "?")) == :help
+  expect parse(each("help", "rules", "?", " ? ", "?!")) == :help
   expect parse(each("rest", "I rest", "rest my case", "Rest the case!")) == :rest
   expect parse("again") == :again and parse("Next!") == :next
   expect parse(each("next trial", " Next  trial! ")) == :next_trial
@@ -91,4 +91,33 @@ test "everyone can be called by their own title or short name, in capitals or no
 
 test "a call needs exactly one name" {
   expect parse("call {each("", "nobody", "12", "wil", "wilf posy")}") fails :no_name
+}
+
+type Reading = understood(Command) | refused(Mistake)
+
+fn reading(line: Str) -> Reading {
+  :understood(parse(line)) catch mistake { :refused(mistake) }
+}
+
+test "a closing question mark changes nothing, except that it stops what can't be undone" {
+  ending = each("?", " ?", "??", "?!", "!? ", "?\"\r")
+  vocabulary: List<Text> = [
+    "", "I", "the", "2", "hearsay", "Dr", "Fenn", "ask", "p", "object", "call", "record", "notes",
+    "witnesses", "hint", "help", "rest", "case", "again", "next", "trial", "undo", "quit", "exit",
+  ]
+  pairs = vocabulary.flat_map(first => vocabulary.map(second => "{first} {second}"))
+  for line in pairs.flat_map(start => vocabulary.map(last => "{start} {last}")) {
+    // With nothing else to it, it may be the question mark that asks for help.
+    if line.words().all(word => word is "I" | "the") { continue }
+
+    expect reading(line + ending) == match reading(line) {
+      :understood(:rest | :again | :next | :next_trial | :undo | :quit) => :refused(:unknown)
+      plain => plain
+    }
+  }
+}
+
+test "a question mark anywhere else isn't punctuation" {
+  expect parse(each("ask? 2", "?ask 2", "? rest", "next? trial")) fails :unknown
+  expect parse("ask 1?2") fails :no_number
 }
