@@ -72,5 +72,7 @@ None.
 - `again` gives me a fresh `undo`, and so does going on to the next trial.
 - `rest`, `again`, `next`, `next trial`, `undo` and `quit` can't be undone, so they have to be all that
   the line says, apart from punctuation, an opening "I" or a form such as "I rest my case". "Next
-  statement" and "undo 5" aren't understood.
+  statement" and "undo 5" aren't understood. Nor is any of the six with a question mark, as in "undo?".
+- At the end of any other line, a question mark is punctuation, so "ask 2?" means `ask 2`. A lone "?"
+  is `help`.
 - Quitting, or the end of the input, leaves without a judgment.

@@ -28,11 +28,13 @@ pub table Mistake | advice: Str {
 // These are skipped, so that "I object to statement 3 as hearsay!" is understood.
 const fillers: List<Text> = ["i", "to", "as", "on", "about", "statement", "the", "my"]
 const separators = ascii_set(" \t\r.,:;!\"")
+const endings = ascii_set_where(c => separators.has(c) or c == '?')
 
 pub fn parse(line: Str) -> Command {
-  lowered = line.lower_ascii()
+  lowered = line.trim_end_chars(endings).lower_ascii()
+  is_question = line[lowered.size..].has('?')
   typed = lowered.split_in(separators).filter(word => not word.is_empty())
-  if final_command(typed.join(" ")) is some(order) { return order }
+  if not is_question and final_command(typed.join(" ")) is some(order) { return order }
 
   words = typed.filter(word => not fillers.has(word))
   match words[..] {
@@ -46,6 +48,7 @@ pub fn parse(line: Str) -> Command {
     ["witnesses"] => :witnesses
     ["hint" | "goose"] => :hint
     ["help" | "rules" | "?"] => :help
+    [] if is_question => :help
     else => fail Mistake.unknown
   }
 }
