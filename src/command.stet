@@ -31,6 +31,11 @@ const separators = ascii_set(" \t\r.,:;!\"")
 const endings = ascii_set_where(c => separators.has(c) or c == '?')
 
 pub fn parse(line: Str) -> Command {
+  // What can't be undone is never done for a question.
+  claim if succeeds and line.ends_with("?") {
+    result is not :rest | :again | :next | :next_trial | :undo | :quit
+  }
+
   lowered = line.trim_end_chars(endings).lower_ascii()
   is_question = line[lowered.size..].has('?')
   typed = lowered.split_in(separators).filter(word => not word.is_empty())

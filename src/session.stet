@@ -1,6 +1,6 @@
 // The whole game, as a function from the player's lines to pages of output.
 import ./clerk
-import ./command { Command }
+import ./command { Command, Mistake }
 import ./courtroom
 import ./docket
 import ./hearing {
@@ -154,11 +154,7 @@ pub fn Session.respond(edit self, edit out: Page, line: Str) {
 
   if line.is_blank() { return }
 
-  _ = @obey(edit out, command.parse(line)) catch mistake {
-    out.paragraph(mistake.advice)
-    if mistake == :no_name { clerk.write_names(edit out, @hearing.still_waiting()) }
-  }
-
+  _ = @obey(edit out, command.parse(line)) catch mistake { @write_advice(edit out, mistake) }
   @write_prompt(edit out)
 }
 
@@ -226,6 +222,16 @@ fn Session.is_last(self) -> Bool { @position == docket.trials.size - 1 }
 fn conclude(edit out: Page, edit hearing: Hearing) {
   claim hearing == after_the_beadle(old hearing)
 
+  // These follow from that, and are what the claims on `respond` need of it.
+  claim hearing.trial == old hearing.trial
+    and hearing.record.entries.size == old hearing.record.entries.size
+  claim (old hearing.record).leads_to(hearing.record)
+  claim every at, entry in hearing.record.entries {
+    before = (old hearing.record.entries)[at]
+    (entry == before or entry.statement.side == :defending)
+      and (entry.strike == before.strike or entry.strike?.objector == :beadle)
+  }
+
   courtroom.hear_the_beadle(edit out, edit hearing)
   judgment.write(edit out, hearing.record, hearing.trial.counts)
   out.heading("Afterward")
@@ -236,6 +242,11 @@ fn conclude(edit out: Page, edit hearing: Hearing) {
       "Marjorie gives you a long look, first with one eye and then with the other. It could have been won."
     }
   )
+}
+
+fn Session.write_advice(self, edit out: Page, mistake: Mistake) {
+  out.paragraph(mistake.advice)
+  if mistake == :no_name { clerk.write_names(edit out, @hearing.still_waiting()) }
 }
 
 fn Session.write_prompt(self, edit out: Page) {
