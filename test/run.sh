@@ -43,3 +43,19 @@ test "$(grep -c 'does not follow you' out)" = 1
 test "$(grep -c 'question about statement 3 is taken back' out)" = 1
 grep -q 'You have had your undo' out
 tail -n 2 out | grep -q '40 minutes until tea'
+
+# Five million words of an objection or a name are only mistakes, and ten megabytes of question marks
+# are only punctuation. None of them stops the hint from finding the slip, however often it's asked.
+words() { yes "$1" | head -n 5000000 | tr '\n' ' '; echo; }
+{
+  printf 'next trial\nnext trial\nnext trial\nask 8\npress 8'; head -c 10000000 /dev/zero | tr '\0' '?'
+  printf '\nobject hearsay '; words 3
+  printf 'call Dr '; words x
+  printf 'next trial '; words x
+  yes hint | head -n 1000
+} | "$PROGRAM" > out
+grep -q 'as in: object 2 hearsay' out
+grep -q 'Waiting outside: Jem, Fenn, Nat and Annie.' out
+test "$(grep -c 'does not follow you' out)" = 1
+test "$(grep -c 'Marjorie walks backward' out)" = 1000
+tail -n 2 out | grep -q '33 minutes until tea'
