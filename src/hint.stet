@@ -68,7 +68,7 @@ fn wins_after_undo(take hearing: Hearing, take undo: Undo) -> Bool {
 
 const ready_to_rest = "Marjorie is already standing by the door. You can rest your case."
 
-const take_it_back =
+pub const take_it_back =
   "Marjorie walks backward, pointedly, into the clerk. She would like you to type undo."
 
 pub fn consult(hearing: Hearing, undo: Undo) -> Text {
@@ -84,14 +84,6 @@ pub fn consult(hearing: Hearing, undo: Undo) -> Text {
     else return "Marjorie puts her head under her wing. She was counting on a statement that has gone, or soon will. Find another way, or type again to start over."
 
   "{gesture(hearing, move)} But her tail droops, for her plan can no longer save her. Find another way, or type again to start over."
-}
-
-// Unless she says to use the `undo`, it makes no difference to her whether it's spent.
-pub proof fn only_advice_to_undo_looks_back(hearing: Hearing, undo: Undo) {
-  require not hearing.has_beadle_spoken
-  claim if consult(hearing, undo) returns hint and consult(hearing, :spent) returns without {
-    hint == take_it_back or hint == without
-  }
 }
 
 fn gesture(hearing: Hearing, move: Move) -> Text {

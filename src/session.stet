@@ -159,8 +159,8 @@ pub fn Session.respond(edit self, edit out: Page, line: Str) {
 }
 
 // True if `line` gets the same reply, and leaves the same game, whatever has become of the `undo`.
-// So once a move is taken back, the hearing goes on as if it had never been made. How a hint may
-// differ is claimed in hint.stet.
+// So once a move is taken back, the hearing goes on as if it had never been made. A hint may
+// differ, but only by saying to use the `undo`.
 pub fn only_undo_looks_back(game: Session, line: Str) -> ProofOnly<Bool> {
   claim result
 
@@ -168,9 +168,14 @@ pub fn only_undo_looks_back(game: Session, line: Str) -> ProofOnly<Bool> {
   var reply = Page(), other_reply = Page()
   one.respond(edit reply, line)
   other.respond(edit other_reply, line)
+
+  order: Command? = command.parse(line) catch _ { none }
+  suggests_undo = order == :hint
+    and game.phase == :sitting
+    and hint.consult(game.hearing, game.undo) == hint.take_it_back
   proof_only(
     understood(line) == :undo
-      or ((reply == other_reply or understood(line) == :hint)
+      or ((reply == other_reply or suggests_undo)
         and one.position == other.position
         and one.hearing == other.hearing
         and one.phase == other.phase)
