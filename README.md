@@ -34,11 +34,12 @@ Type one command on each line. This opening brings down three witnesses with one
 | `help`, `quit` | | |
 
 `o 2 b` is short for `object 2 blind`, and `a` and `p` work likewise. The ground may come first, as
-in `object blind 2`.
+in `object blind 2`. A line may end in a question mark, except for `rest`, `again`, `next`,
+`next trial`, `undo` and `quit`, which can't be undone.
 
-A count is proved if the
-sources against her outnumber those for her by two. The court knows only what has been brought out,
-so repeaters count as one source, and statements topple, only once somebody has asked about them.
+A count is proved if the sources against her outnumber those for her by two. The court knows only what
+has been brought out, so repeaters count as one source, and statements topple, only once somebody has
+asked about them.
 
 `undo` gives you back the minutes of your last move, and the court forgets it. Only a move that took
 time counts, so you can read or take a hint first. It can't take back a call, or anything once the
@@ -91,7 +92,10 @@ These hold for any trial, in any order of play:
   that's refused changes nothing.
 - A move that you type is made just once, and ends the hearing only if it uses up your time. Then, or
   when you `rest`, the Beadle has his one turn, and the record stays as he leaves it.
-- Marjorie says that you can rest exactly when she would be cleared after his turn.
+- Marjorie says that you can rest exactly when she would be cleared after his turn. She says to undo
+  only if that would be granted.
+- A line whose last character is a question mark is never read as `rest`, `again`, `next`,
+  `next trial`, `undo` or `quit`.
 - A move that's heard takes the minutes in the table above, or all that are left, and the court never
   sits past teatime. A line that isn't understood, a move that's refused and a command that only
   reads change nothing, not even the clock.
@@ -100,8 +104,9 @@ These hold for any trial, in any order of play:
   GUILTY. The penalties chosen are exactly those of the proved counts.
 
 ## What's only tested
-The proofs begin once a line has been read as a command, take a script's facts as given, and stop
-before the sentences are put on the page. These are only tested:
+Apart from that rule on question marks, the proofs begin once a line has been read as a command. They
+take a script's facts as given, and stop before the sentences are put on the page. These are only
+tested:
 - Reading commands, and that no stray phrase is taken for one that ends or abandons a hearing.
 - That `again`, `next` and `next trial` open the right trial, with a full clock and nothing asked or
   struck.
@@ -125,8 +130,9 @@ before the sentences are put on the page. These are only tested:
   opening statement and each count's sources match an answer key.
 - That Christmas can't be won without a call, or after the one question too many, and what becomes of
   each of its waiting witnesses.
-- That a hint carries a warning exactly when following the hints would lose, and exactly when a plain
-  model finds no order of her plan that wins.
+- That doing as the hints say, `undo` included, clears her exactly when they don't say to start over.
+  Whether a hint leads on, says to undo or says to start over is compared with a plain model, which
+  tries each order of her plan.
 - The rest of the wording and of the hints, and the width of lines.
 
 ## What's checked as it runs
