@@ -1,5 +1,5 @@
 import ./hearing { Hearing }
-import ./helpers { lady_day_after, midsummer_after }
+import ./helpers { hearing_after, lady_day, midsummer }
 import ./invented { Knowledge, Sketch, Sketches, Treatment, Visitors }
 import ./record { Ground, Side, Strike }
 import ./trial { Trial }
@@ -12,17 +12,19 @@ fn sketch(side: Side, knowledge: Knowledge, treatment: Treatment = :ignore) -> S
   Sketch { witness: 0, count: 0, side, knowledge, treatment }
 }
 
-test "he has nothing to do if nobody speaks for her" { expect turn_after(lady_day_after([])) == [] }
+test "he has nothing to do if nobody speaks for her" {
+  expect turn_after(hearing_after(lady_day, [])) == []
+}
 
 test "he asks all his questions before he objects" {
-  expect turn_after(midsummer_after([:call(:brother)]))
+  expect turn_after(hearing_after(midsummer, [:call(:brother)]))
     == [:ask(10), :ask(11), :press(11), :object(10, :hearsay)]
 }
 
 test "he skips what has been answered, and what's out" {
-  expect turn_after(midsummer_after([:call(:brother), :ask(10), :ask(11)]))
+  expect turn_after(hearing_after(midsummer, [:call(:brother), :ask(10), :ask(11)]))
     == [:press(11), :object(10, :hearsay)]
-  expect turn_after(midsummer_after([:ask(10), :object(10, :hearsay)])) == []
+  expect turn_after(hearing_after(midsummer, [:ask(10), :object(10, :hearsay)])) == []
 }
 
 test "he doesn't object to what his last objection toppled" {

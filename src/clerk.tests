@@ -1,17 +1,16 @@
-import ./helpers { lady_day_after, midsummer_after, unwrapped }
+import ./helpers { hearing_after, lady_day, michaelmas, midsummer, unwrapped }
 import ./invented { Sketches, Visitors }
 import ./trial { Move }
-import ./trials/michaelmas
 
 fn record_after(moves: [Move]) -> Text {
   var out = Page()
-  write_record(edit out, lady_day_after(moves))
+  write_record(edit out, hearing_after(lady_day, moves))
   unwrapped(out)
 }
 
 fn notes_after(moves: [Move]) -> Text {
   var out = Page()
-  write_notes(edit out, lady_day_after(moves))
+  write_notes(edit out, hearing_after(lady_day, moves))
   unwrapped(out)
 }
 
@@ -43,7 +42,7 @@ test "the notes keep an answer after its statement is struck" {
 }
 
 test "the clerk's note gives each way of knowing, and names the right teller" {
-  var hearing = Hearing(michaelmas.script())
+  var hearing = hearing_after(michaelmas, [])
   moves: List<Move> = [:ask(1), :ask(2), :ask(3), :ask(4), :ask(6), :ask(7), :press(6)]
   for move in moves { expect hearing.play(move) == :answered }
 
@@ -58,9 +57,9 @@ test "the clerk's note gives each way of knowing, and names the right teller" {
 }
 
 test "a teller is said to be out of court only until they're called" {
-  waiting = midsummer_after([:ask(10)]).record
+  waiting = hearing_after(midsummer, [:ask(10)]).record
   expect source_note(waiting, waiting.entries[10]) == "had it from Wilf Tuck, who is not in court"
-  called = midsummer_after([:ask(10), :call(:brother)]).record
+  called = hearing_after(midsummer, [:ask(10), :call(:brother)]).record
   expect source_note(called, called.entries[10]) == "had it from Wilf Tuck, who has been called"
 }
 

@@ -1,13 +1,12 @@
-import ./helpers { lady_day_after, midsummer_after, unwrapped }
+import ./helpers { hearing_after, lady_day, michaelmas, midsummer, unwrapped }
 import ./invented { Knowledge, Sketches, Visitors }
 import ./judgment
 import ./record { Side }
 import ./trial { Trial }
-import ./trials/michaelmas
 
 // What's told of `move` in the Lady Day trial, after the earlier moves.
 fn told(earlier: [Move], move: Move) -> Text {
-  var out = Page(), hearing = lady_day_after(earlier)
+  var out = Page(), hearing = hearing_after(lady_day, earlier)
   play(edit out, edit hearing, move)
   unwrapped(out)
 }
@@ -37,7 +36,7 @@ test "a question can topple a statement whose footing has gone" {
 
 test "an early objection is overruled in words that give nothing away" {
   at = each(0..6)
-  witness = lady_day_after([]).record.entries[at].statement.witness.title
+  witness = hearing_after(lady_day, []).record.entries[at].statement.witness.title
   expect told([], :object(at, each(Ground.all))).ends_with(
     "Overruled. Nobody has asked {witness} how they know. I rule on what I have heard.\""
   )
@@ -68,7 +67,7 @@ test "a refusal says why" {
 }
 
 test "a call enters the statement and moves the tally, without saying how the witness knows" {
-  var out = Page(), again = Page(), hearing = midsummer_after([])
+  var out = Page(), again = Page(), hearing = hearing_after(midsummer, [])
   play(edit out, edit hearing, :call(:brother))
   expect unwrapped(out).contains(
     `12. Wilf Tuck, aged nine, FOR THE GOOSE: "It wasn't the goose. Geese don't wag." Count 2: 5 sources against her, 2 for her.`
@@ -91,7 +90,7 @@ test "a ruling gives the reason that fits the witness" {
 }
 
 test "a ruling names the other witness or statement that it turns on" {
-  var out = Page(), hearing = Hearing(michaelmas.script())
+  var out = Page(), hearing = hearing_after(michaelmas, [])
   moves: List<Move> = [
     :ask(3),
     :object(3, :hearsay),

@@ -1,5 +1,6 @@
 // What has to be true of every trial's script.
 import ./hearing { Hearing }
+import ./helpers { christmas, lady_day, michaelmas, midsummer }
 import ./record { Ground }
 import ./trial { Testimony, Trial }
 import ./verdict { Finding }
@@ -20,10 +21,8 @@ test "the scripted defense wins with time to spare, and each of its objections i
   expect hearing.clears_the_goose() and hearing.minutes_left > 0
 }
 
-const christmas_position = 3
-
 test "before Christmas, an advocate who first asks everything can still win, and has to object" {
-  var hearing = Hearing(trials[each(0..christmas_position)])
+  var hearing = Hearing(trials[each(lady_day..christmas)])
   for at in 0..hearing.record.entries.size {
     expect hearing.play(:ask(at)) == :answered
     expect hearing.play(:press(at)) is :answered | :refused(:not_an_eyewitness)
@@ -57,7 +56,7 @@ test "whoever spoils another's view is a sound eyewitness" {
 }
 
 test "after the first trial, striking whatever comes first runs out of time" {
-  var hearing = Hearing(trials[each(1..trials.size)])
+  var hearing = Hearing(trials[each(midsummer..trials.size)])
   for at in 0..hearing.record.entries.size {
     if hearing.minutes_left > 0 { _ = hearing.play(:ask(at)) }
     if hearing.minutes_left > 0 { _ = hearing.play(:press(at)) }
@@ -123,9 +122,10 @@ test "each waiting witness has one statement, and isn't in court already" {
 }
 
 test "nobody waits at Lady Day or Michaelmas, and Wilf waits at Midsummer with no obstacle" {
-  expect trials[0].waiting == [] and trials[2].waiting == []
-  expect trials[1].waiting.map(given => given.statement.witness) == [:brother]
-  expect trials[1].waiting[0].when_pressed is some(more) and more.particulars.obstacle is none
+  expect trials[lady_day].waiting == [] and trials[michaelmas].waiting == []
+  expect trials[midsummer].waiting.map(given => given.statement.witness) == [:brother]
+  expect trials[midsummer].waiting[0].when_pressed is some(more)
+    and more.particulars.obstacle is none
 }
 
 // Of "the deckchair by the rectory wall", this is "rectory wall".
@@ -192,7 +192,7 @@ const pudding = 1
 
 // Christmas with no clock, once these witnesses have been called and all but `spared` questioned.
 fn christmas_with(called: [Villager], spared: Size? = none) -> Hearing {
-  var hearing = Hearing(Trial { ..trials[christmas_position], minutes: 1000 })
+  var hearing = Hearing(Trial { ..trials[christmas], minutes: 1000 })
   for witness in called { expect hearing.play(:call(witness)) == :answered }
   for at in 0..hearing.record.entries.size {
     expect hearing.play(:ask(at)) == :answered
@@ -205,7 +205,7 @@ fn christmas_with(called: [Villager], spared: Size? = none) -> Hearing {
 const in_the_porch: List<Villager> = [:carrier, :doctor, :thatcher, :peddler]
 
 test "at Christmas four people wait, and there isn't time to call them and ask everything" {
-  trial = trials[christmas_position]
+  trial = trials[christmas]
   expect trial.testimony.size >= 12
   expect trial.waiting.map(given => given.statement.witness) == in_the_porch
 
@@ -250,7 +250,7 @@ test "Old Nat never survives the Beadle, and Dr Fenn does unless Miss Larch is p
 }
 
 test "the warning about Miss Larch comes before she can be pressed" {
-  trial = trials[christmas_position]
+  trial = trials[christmas]
   expect trial.scene.contains("windows")
     and trial.testimony[larch].statement.words.contains("windows")
   expect trial.testimony[larch].answer.contains("The Beadle particularly hopes")

@@ -1,5 +1,5 @@
-import ./trials/lady_day
-import ./trials/midsummer
+import ./docket
+import ./helpers { hearing_after, lady_day, midsummer }
 
 // Positions in the Lady Day trial.
 const baker = 0
@@ -7,14 +7,14 @@ const postmistress = 1
 const colonel = 4
 
 test "a question takes one minute, and an objection five whichever way it goes" {
-  var hearing = Hearing(lady_day.script())
+  var hearing = hearing_after(lady_day, [])
   expect hearing.play(:object(colonel, :guesswork)) == :overruled and hearing.minutes_left == 35
   expect hearing.play(:ask(colonel)) == :answered and hearing.minutes_left == 34
   expect hearing.play(:object(colonel, :guesswork)) == :upheld and hearing.minutes_left == 29
 }
 
 test "a closed shutter is no ground until the witness is pressed" {
-  var hearing = Hearing(lady_day.script())
+  var hearing = hearing_after(lady_day, [])
   expect hearing.play(:ask(postmistress)) == :answered
   expect hearing.play(:object(postmistress, :blind)) == :overruled
   expect hearing.play(:press(postmistress)) == :answered
@@ -22,9 +22,8 @@ test "a closed shutter is no ground until the witness is pressed" {
 }
 
 test "a move that can't be made is refused, and takes no time" {
-  var hearing = Hearing(lady_day.script())
   moves: List<Move> = [:ask(baker), :press(baker), :ask(colonel), :object(colonel, :guesswork)]
-  for move in moves { _ = hearing.play(move) }
+  var hearing = hearing_after(lady_day, moves)
 
   expect hearing.play(:ask(6)) == :refused(:no_such_statement)
   expect hearing.play(:ask(baker)) == :refused(:already_answered)
@@ -36,13 +35,13 @@ test "a move that can't be made is refused, and takes no time" {
 }
 
 test "an objection in the last minute is heard in full" {
-  var hearing = Hearing(Trial { ..lady_day.script(), minutes: 2 })
+  var hearing = Hearing(Trial { ..docket.trials[lady_day], minutes: 2 })
   expect hearing.play(:ask(colonel)) == :answered
   expect hearing.play(:object(colonel, :guesswork)) == :upheld and hearing.minutes_left == 0
 }
 
 test "a call takes three minutes, and its statement is then like any other" {
-  var hearing = Hearing(midsummer.script())
+  var hearing = hearing_after(midsummer, [])
   expect hearing.play(:ask(11)) == :refused(:no_such_statement)
   expect hearing.play(:call(:brother)) == :answered and hearing.minutes_left == 32
   expect hearing.find_called(:brother) == 11
@@ -51,7 +50,7 @@ test "a call takes three minutes, and its statement is then like any other" {
 }
 
 test "only somebody who is still outside can be called" {
-  var hearing = Hearing(midsummer.script())
+  var hearing = hearing_after(midsummer, [])
   expect hearing.play(:call(:brother)) == :answered
   expect hearing.play(:call(:brother)) == :refused(:already_called)
   expect hearing.play(:call(each(:child, :peddler))) == :refused(:not_waiting)
@@ -59,13 +58,13 @@ test "only somebody who is still outside can be called" {
 }
 
 test "a call in the last minute is heard in full" {
-  var hearing = Hearing(Trial { ..midsummer.script(), minutes: 1 })
+  var hearing = Hearing(Trial { ..docket.trials[midsummer], minutes: 1 })
   expect hearing.play(:call(:brother)) == :answered and hearing.minutes_left == 0
   expect hearing.record.entries.size == 12
 }
 
 test "a called witness and their repeater are one source, once that's shown" {
-  var hearing = Hearing(midsummer.script())
+  var hearing = hearing_after(midsummer, [])
   _ = hearing.play(:call(:brother))
   expect verdict.weigh(hearing.record, 1).defenders == [:child, :brother]
   _ = hearing.play(:ask(10))

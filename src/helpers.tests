@@ -1,20 +1,19 @@
+import ./docket
 import ./hearing { Hearing }
 import ./page { Page }
 import ./trial { Move }
-import ./trials/lady_day
-import ./trials/midsummer
+
+// Each trial's position in the docket.
+pub const lady_day = 0
+pub const midsummer = 1
+pub const michaelmas = 2
+pub const christmas = 3
 
 // The page as one line, so that a test needn't know where it wraps.
 pub fn unwrapped(page: Page) -> Text { page.lines.join(" ").words().list().join(" ") }
 
-pub fn lady_day_after(moves: [Move]) -> Hearing {
-  var hearing = Hearing(lady_day.script())
-  for move in moves { _ = hearing.play(move) }
-  hearing
-}
-
-pub fn midsummer_after(moves: [Move]) -> Hearing {
-  var hearing = Hearing(midsummer.script())
+pub fn hearing_after(position: Size, moves: [Move]) -> Hearing {
+  var hearing = Hearing(docket.trials[position])
   for move in moves { _ = hearing.play(move) }
   hearing
 }

@@ -1,5 +1,5 @@
 import ./docket
-import ./helpers { lady_day_after, midsummer_after, plan_wins }
+import ./helpers { hearing_after, lady_day, michaelmas, midsummer, plan_wins }
 import ./invented { Sketch, Visitor }
 import ./record { Ground }
 import ./trial { Trial }
@@ -11,30 +11,29 @@ test "following the goose wins every trial" {
 }
 
 test "she skips what has been done, and doesn't name the ground" {
-  expect consult(lady_day_after([]), :spent).contains("where statement 2 came from")
-  expect consult(lady_day_after([:ask(3), :ask(2), :ask(1)]), :spent).contains("more to be had")
+  expect consult(hearing_after(lady_day, []), :spent).contains("where statement 2 came from")
+  expect consult(hearing_after(lady_day, [:ask(3), :ask(2), :ask(1)]), :spent)
+    .contains("more to be had")
 
-  hint = consult(lady_day_after([:ask(3), :ask(2), :ask(1), :press(1)]), :spent)
+  hint = consult(hearing_after(lady_day, [:ask(3), :ask(2), :ask(1), :press(1)]), :spent)
   expect hint.contains("be rid of statement 2") and not hint.contains("blind")
 }
 
 test "she says so when her alibi has been thrown away" {
-  var hearing = Hearing(Trial { ..docket.trials[2], minutes: 60 })
+  var hearing = Hearing(Trial { ..docket.trials[michaelmas], minutes: 60 })
   moves: List<Move> = [:ask(0), :ask(13), :object(0, :hearsay)]
   for move in moves + hearing.trial.defense { _ = hearing.play(move) }
   expect consult(hearing, :spent).contains("start over")
 }
 
 test "she says so at once, and not only after the court would have risen" {
-  var hearing = Hearing(docket.trials[2])
-  moves: List<Move> = [:ask(0), :ask(13), :object(0, :hearsay)]
-  for move in moves { _ = hearing.play(move) }
+  hearing = hearing_after(michaelmas, [:ask(0), :ask(13), :object(0, :hearsay)])
   expect consult(hearing, :spent).contains("start over")
 }
 
 test "she doesn't count on a statement that the Beadle will have struck" {
-  defense = docket.trials[1].defense
-  hearing = midsummer_after(defense[..defense.size - 1])
+  defense = docket.trials[midsummer].defense
+  hearing = hearing_after(midsummer, defense[..defense.size - 1])
   expect hearing.clears_the_goose()
   expect consult(hearing, :spent)
     == "Marjorie goes and honks under the door. She would like you to call Wilf."

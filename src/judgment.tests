@@ -1,6 +1,6 @@
 import ./docket
 import ./hearing { Hearing }
-import ./helpers { lady_day_after, unwrapped }
+import ./helpers { hearing_after, lady_day, unwrapped }
 import ./invented { Sketches, Visitors }
 import ./record { Ground, Statement }
 
@@ -11,7 +11,7 @@ fn judgment_of(hearing: Hearing) -> Text {
 }
 
 test "a conviction shows repeaters as one source, and passes sentence" {
-  text = judgment_of(lady_day_after([:ask(2), :ask(3)]))
+  text = judgment_of(hearing_after(lady_day, [:ask(2), :ask(3)]))
   expect text.starts_with("JUDGMENT") and text.contains("Nothing was struck out")
   expect text.contains("Reverend Mole, repeating Mr Tuck, says:")
   expect text.contains("That is Mrs Pell's account 3 times over, and I count it once.")
@@ -20,7 +20,7 @@ test "a conviction shows repeaters as one source, and passes sentence" {
 }
 
 test "an acquittal says what was struck and what fell" {
-  text = judgment_of(lady_day_after(docket.trials[0].defense))
+  text = judgment_of(hearing_after(lady_day, docket.trials[lady_day].defense))
   expect text.contains(
     "On the advocate's objection, I have struck out statements 2 (blind), 5 (guesswork) and 6 (hearsay)."
   )

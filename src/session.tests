@@ -1,4 +1,4 @@
-import ./helpers { plan_wins }
+import ./helpers { christmas, lady_day, michaelmas, midsummer, plan_wins }
 import ./invented
 import ./trial { Move }
 import ./village { Villager }
@@ -141,35 +141,35 @@ test "the game opens with the grounds and the statements" {
   _ = start(edit out)
   shown = flattened(out.lines.join(" "))
   for ground in Ground.all { expect shown.contains("{ground.name} {ground.meaning}") }
-  for given in docket.trials[0].testimony { expect shown.contains(given.statement.words) }
+  for given in docket.trials[lady_day].testimony { expect shown.contains(given.statement.words) }
 }
 
 test "the help explains calling and the Beadle's turn" {
-  help = first_reply(0, "help")
+  help = first_reply(lady_day, "help")
   expect help.contains("witnesses see who waits") and help.contains("entered (3 minutes)")
   expect help.contains("the Beadle has his turn")
 }
 
 test "the help explains undo" {
-  help = first_reply(0, "help")
+  help = first_reply(lady_day, "help")
   expect help.contains("undo take back your last question or objection (once)")
   expect help.contains("You get its minutes back") and help.contains("put a statement out")
 }
 
 test "the help explains next and next trial" {
-  help = first_reply(0, "help")
+  help = first_reply(lady_day, "help")
   expect help.contains("next go on to the next trial, unless you have used minutes")
   expect help.contains("next trial go on at any time, leaving this one unfinished")
 }
 
 test "each command that only reads, and each mistake, gets its own reply" {
-  expect first_reply(0, "record").starts_with("COUNT 1:")
-  expect first_reply(0, "notes").starts_with("You have asked nothing yet.")
-  expect first_reply(0, "hint").starts_with("Marjorie stares at Mrs Pell.")
-  expect first_reply(0, "help").starts_with("You speak for the goose.")
-  expect first_reply(0, "honk").starts_with("The magistrate does not follow you.")
-  expect first_reply(0, "ask").starts_with("Which statement?")
-  expect first_reply(0, "object 1").starts_with("On which ground")
+  expect first_reply(lady_day, "record").starts_with("COUNT 1:")
+  expect first_reply(lady_day, "notes").starts_with("You have asked nothing yet.")
+  expect first_reply(lady_day, "hint").starts_with("Marjorie stares at Mrs Pell.")
+  expect first_reply(lady_day, "help").starts_with("You speak for the goose.")
+  expect first_reply(lady_day, "honk").starts_with("The magistrate does not follow you.")
+  expect first_reply(lady_day, "ask").starts_with("Which statement?")
+  expect first_reply(lady_day, "object 1").starts_with("On which ground")
 }
 
 test "the next trial is offered only if there is one" {
@@ -180,12 +180,12 @@ test "the next trial is offered only if there is one" {
 
 test "a line about a statement doesn't end the hearing or throw it away" {
   var out = Page()
-  var game = open_trial(edit out, 0)
+  var game = open_trial(edit out, lady_day)
   for line in ["ask 5", "object 5 guesswork"] { game.respond(edit out, line) }
 
   before = copy game
   game.respond(edit out, each("next statement", "the statement again", "on to the rest"))
-  expect game.phase == :sitting and game.position == 0
+  expect game.phase == :sitting and game.position == lady_day
   expect game.hearing.record == before.hearing.record
 }
 
@@ -204,11 +204,6 @@ fn Session.say(edit self, lines: Str) -> Text {
 
   flattened(out.lines.join(" "))
 }
-
-const lady_day = 0
-const midsummer = 1
-const michaelmas = 2
-const christmas = 3
 
 test "Wilf waits at Midsummer, and can be called once in each hearing" {
   var game = open_at(midsummer)
