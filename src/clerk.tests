@@ -1,17 +1,17 @@
-import ./helpers { hearing_after, lady_day, michaelmas, midsummer, unwrapped }
+import ./helpers { hearing_after, lady_day, michaelmas, midsummer, text_of }
 import ./invented { Sketches, Visitors }
 import ./trial { Move }
 
 fn record_after(moves: [Move]) -> Text {
   var out = Page()
   write_record(edit out, hearing_after(lady_day, moves))
-  unwrapped(out)
+  text_of(out)
 }
 
 fn notes_after(moves: [Move]) -> Text {
   var out = Page()
   write_notes(edit out, hearing_after(lady_day, moves))
-  unwrapped(out)
+  text_of(out)
 }
 
 test "the record gives no source away before it's asked for" {
@@ -109,5 +109,5 @@ test "in any trial, the record lists each statement under its count, with its si
 
   var out = Page()
   write_record(edit out, hearing)
-  expect unwrapped(out) == expected.join(" ")
+  expect text_of(out) == expected.join(" ")
 }

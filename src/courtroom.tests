@@ -1,4 +1,4 @@
-import ./helpers { hearing_after, lady_day, michaelmas, midsummer, unwrapped }
+import ./helpers { hearing_after, lady_day, michaelmas, midsummer, text_of }
 import ./invented { Knowledge, Sketches, Visitors }
 import ./judgment
 import ./record { Side }
@@ -8,7 +8,7 @@ import ./trial { Trial }
 fn told(earlier: [Move], move: Move) -> Text {
   var out = Page(), hearing = hearing_after(lady_day, earlier)
   play(edit out, edit hearing, move)
-  unwrapped(out)
+  text_of(out)
 }
 
 test "uncovering a repeater lowers the tally" {
@@ -69,12 +69,12 @@ test "a refusal says why" {
 test "a call enters the statement and moves the tally, without saying how the witness knows" {
   var out = Page(), again = Page(), hearing = hearing_after(midsummer, [])
   play(edit out, edit hearing, :call(:brother))
-  expect unwrapped(out).contains(
+  expect text_of(out).contains(
     `12. Wilf Tuck, aged nine, FOR THE GOOSE: "It wasn't the goose. Geese don't wag." Count 2: 5 sources against her, 2 for her.`
   )
 
   play(edit again, edit hearing, :call(:brother))
-  expect unwrapped(again).starts_with("That witness has already been called")
+  expect text_of(again).starts_with("That witness has already been called")
   expect told([], :call(:brother))
     == "You cannot call anyone by that name. Nobody is waiting outside."
 }
@@ -102,8 +102,8 @@ test "a ruling names the other witness or statement that it turns on" {
   ]
   for move in moves { play(edit out, edit hearing, move) }
 
-  expect unwrapped(out).contains("Overruled. Colonel Bragg may reason from statement 2 for")
-  expect unwrapped(out).contains(
+  expect text_of(out).contains("Overruled. Colonel Bragg may reason from statement 2 for")
+  expect text_of(out).contains(
     "Miss Larch was looking from the footbridge, and Old Nat has told us that it was buried in mist."
   )
 }
@@ -119,7 +119,7 @@ test "in any trial, what's told of a move is what it did to the record" (
     before = copy hearing
     var out = Page()
     play(edit out, edit hearing, move)
-    text = unwrapped(out)
+    text = text_of(out)
 
     stood = invented.surviving_origins(before).map(origin => origin is not none)
     stands = invented.surviving_origins(hearing).map(origin => origin is not none)
@@ -151,7 +151,7 @@ test "in any trial, what's told of the Beadle's turn is what it did to the recor
   before = invented.played(sketches, visitors)
   var out = Page(), hearing = copy before
   hear_the_beadle(edit out, edit hearing)
-  text = unwrapped(out)
+  text = text_of(out)
 
   expect text.contains("nothing to ask") == (hearing.record == before.record)
   expect not text.contains("Overruled.") and not text.contains("You:")

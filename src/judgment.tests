@@ -1,13 +1,13 @@
 import ./docket
 import ./hearing { Hearing }
-import ./helpers { hearing_after, lady_day, unwrapped }
+import ./helpers { hearing_after, lady_day, text_of }
 import ./invented { Sketches, Visitors }
 import ./record { Ground, Statement }
 
 fn judgment_of(hearing: Hearing) -> Text {
   var out = Page()
   write(edit out, hearing.record, hearing.trial.counts)
-  unwrapped(out)
+  text_of(out)
 }
 
 test "a conviction shows repeaters as one source, and passes sentence" {

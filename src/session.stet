@@ -16,8 +16,8 @@ import ./undo { Undo }
 pub type Phase = sitting | judged | left
 
 pub type Session {
-  position: Size,  // Which trial of the docket this is.
-  hearing: Hearing,
+  pub readonly position: Size,  // Which trial of the docket this is.
+  pub readonly hearing: Hearing,
   undo: Undo,
   pub readonly phase: Phase,
 }

@@ -1,7 +1,26 @@
-import ./helpers { christmas, lady_day, michaelmas, midsummer, plan_wins }
+import ./helpers { christmas, lady_day, michaelmas, midsummer, plan_wins, text_of, unwrapped }
 import ./invented
 import ./trial { Move }
 import ./village { Villager }
+
+pub fn open_at(position: Size) -> Session {
+  var opening = Page()
+  open_trial(edit opening, position)
+}
+
+// Types one line, whatever is in it, and returns the reply as it's laid out.
+pub fn enter(edit game: Session, line: Str) -> Page {
+  var out = Page()
+  game.respond(edit out, line)
+  out
+}
+
+// Types lines that are separated by commas, and returns the text of the last reply.
+pub fn say(edit game: Session, lines: Str) -> Text {
+  var reply = Page()
+  for line in lines.split(',') { reply = enter(edit game, line) }
+  text_of(reply)
+}
 
 type Number = Int where 0 <= it <= 19
 
@@ -28,54 +47,46 @@ fn Step.lines(self) -> List<Text> {
   }
 }
 
-fn flattened(text: Str) -> Text { text.words().list().join(" ") }
-
 test "whatever is typed, lines fit, and no answer is shown before it's asked for" (
   first: u8,
   steps: List<Step>,
 ) {
-  var opening = Page()
-  var game = open_trial(edit opening, Int(first) % docket.trials.size)
+  var game = open_at(Int(first) % docket.trials.size)
   for line in steps.flat_map(step => step.lines()) {
-    var out = Page()
-    game.respond(edit out, line)
+    out = enter(edit game, line)
     expect out.lines.all(row => row.char_count() <= 76)
 
-    shown = flattened(out.lines.join(" "))
+    shown = text_of(out)
     for at, entry in game.hearing.record.entries {
       testimony = game.hearing.testimony[at]
-      if entry.basis is none { expect not shown.contains(flattened(testimony.answer)) }
+      if entry.basis is none { expect not shown.contains(unwrapped(testimony.answer)) }
       if entry.particulars is none and testimony.when_pressed is some(more) {
-        expect not shown.contains(flattened(more.answer))
+        expect not shown.contains(unwrapped(more.answer))
       }
     }
 
     for given in game.hearing.trial.waiting {
       if game.hearing.find_called(given.statement.witness) is not none { continue }
-      expect not shown.contains(flattened(given.answer))
-      if given.when_pressed is some(more) { expect not shown.contains(flattened(more.answer)) }
+      expect not shown.contains(unwrapped(given.answer))
+      if given.when_pressed is some(more) { expect not shown.contains(unwrapped(more.answer)) }
     }
   }
 }
 
 test "every objection to every fully questioned statement is ruled on as scripted" {
   which = each(0..docket.trials.size)
-  var opening = Page()
-  var questioned = open_trial(edit opening, which)
+  var questioned = open_at(which)
   size = questioned.hearing.record.entries.size
-  for number in 1..=size {
-    for verb in ["ask", "press"] { questioned.respond(edit opening, "{verb} {number}") }
-  }
+  for number in 1..=size { _ = say(edit questioned, "ask {number}, press {number}") }
 
   // Each statement's one good ground, by its first letter, as read from the witnesses' answers.
   answer_key = ["-bhhgh", "-bh-sh--hgh", "hhh-g--bhs----", "-h---hh----ghg"][which]
   expect answer_key.size == size
   for at in 0..size {
     for ground in Ground.all {
-      var game = copy questioned, out = Page()
-      game.respond(edit out, "object {at + 1} {ground.name}")
+      var game = copy questioned
       ruling = if answer_key[at] == ground.name[0] { "Upheld." } else { "Overruled." }
-      expect out.lines.any(row => row.contains(ruling))
+      expect say(edit game, "object {at + 1} {ground.name}").contains(ruling)
     }
   }
 }
@@ -97,11 +108,10 @@ fn Step.moves(self) -> List<Move> {
 }
 
 test "each typed move is played once, until tea" (first: u8, steps: List<Step>) {
-  var out = Page()
-  var game = open_trial(edit out, Int(first) % docket.trials.size)
+  var game = open_at(Int(first) % docket.trials.size)
   var hearing = Hearing(docket.trials[Int(first) % docket.trials.size])
   for step in steps.filter(step => step is not :word(_) | :anything(_)) {
-    for line in step.lines() { game.respond(edit out, line) }
+    for line in step.lines() { _ = enter(edit game, line) }
     for move in step.moves() {
       if hearing.minutes_left > 0 { _ = hearing.play(move) }
     }
@@ -113,124 +123,108 @@ test "each typed move is played once, until tea" (first: u8, steps: List<Step>) 
 }
 
 test "the epilogue is told only once she's cleared of every count" {
-  var opening = Page(), out = Page()
-  var game = open_trial(edit opening, each(0..docket.trials.size))
+  var game = open_at(each(0..docket.trials.size))
   trial = copy game.hearing.trial
   is_complete = each(true, false)
   for move in trial.defense[..trial.defense.size - if is_complete { 0 } else { 1 }] {
     _ = game.hearing.play(move)
   }
 
-  game.respond(edit out, "rest")
-  shown = flattened(out.lines.join(" "))
+  shown = say(edit game, "rest")
   expect shown.contains("I find the goose NOT GUILTY") == is_complete
-  expect shown.contains(flattened(trial.epilogue)) == is_complete
+  expect shown.contains(unwrapped(trial.epilogue)) == is_complete
   expect shown.contains("It could have been won.") == not is_complete
-}
-
-// The reply to `line` at the start of the trial at this position in the docket.
-fn first_reply(position: Size, line: Str) -> Text {
-  var opening = Page(), out = Page()
-  var game = open_trial(edit opening, position)
-  game.respond(edit out, line)
-  flattened(out.lines.join(" "))
 }
 
 test "the game opens with the grounds and the statements" {
   var out = Page()
   _ = start(edit out)
-  shown = flattened(out.lines.join(" "))
+  shown = text_of(out)
   for ground in Ground.all { expect shown.contains("{ground.name} {ground.meaning}") }
   for given in docket.trials[lady_day].testimony { expect shown.contains(given.statement.words) }
 }
 
 test "the help explains calling and the Beadle's turn" {
-  help = first_reply(lady_day, "help")
+  var game = open_at(lady_day)
+  help = say(edit game, "help")
   expect help.contains("witnesses see who waits") and help.contains("entered (3 minutes)")
   expect help.contains("the Beadle has his turn")
 }
 
 test "the help explains undo" {
-  help = first_reply(lady_day, "help")
+  var game = open_at(lady_day)
+  help = say(edit game, "help")
   expect help.contains("undo take back your last question or objection (once)")
   expect help.contains("You get its minutes back") and help.contains("put a statement out")
 }
 
 test "the help explains next and next trial" {
-  help = first_reply(lady_day, "help")
+  var game = open_at(lady_day)
+  help = say(edit game, "help")
   expect help.contains("next go on to the next trial, unless you have used minutes")
   expect help.contains("next trial go on at any time, leaving this one unfinished")
 }
 
 test "each command that only reads, and each mistake, gets its own reply" {
-  expect first_reply(lady_day, "record").starts_with("COUNT 1:")
-  expect first_reply(lady_day, "notes").starts_with("You have asked nothing yet.")
-  expect first_reply(lady_day, "hint").starts_with("Marjorie stares at Mrs Pell.")
-  expect first_reply(lady_day, "help").starts_with("You speak for the goose.")
-  expect first_reply(lady_day, "honk").starts_with("The magistrate does not follow you.")
-  expect first_reply(lady_day, "ask").starts_with("Which statement?")
-  expect first_reply(lady_day, "object 1").starts_with("On which ground")
+  var game = open_at(lady_day)
+  expect say(edit game, "record").starts_with("COUNT 1:")
+  expect say(edit game, "notes").starts_with("You have asked nothing yet.")
+  expect say(edit game, "hint").starts_with("Marjorie stares at Mrs Pell.")
+  expect say(edit game, "help").starts_with("You speak for the goose.")
+  expect say(edit game, "honk").starts_with("The magistrate does not follow you.")
+  expect say(edit game, "ask").starts_with("Which statement?")
+  expect say(edit game, "object 1").starts_with("On which ground")
 }
 
 test "the next trial is offered only if there is one" {
   position = each(0..docket.trials.size)
-  expect first_reply(position, "rest").contains("[The court has risen] next")
+  var game = open_at(position)
+  expect say(edit game, "rest").contains("[The court has risen] next")
     == (position + 1 < docket.trials.size)
 }
 
 test "a line about a statement doesn't end the hearing or throw it away" {
-  var out = Page()
-  var game = open_trial(edit out, lady_day)
-  for line in ["ask 5", "object 5 guesswork"] { game.respond(edit out, line) }
+  var game = open_at(lady_day)
+  _ = say(edit game, "ask 5, object 5 guesswork")
 
   before = copy game
-  game.respond(edit out, each("next statement", "the statement again", "on to the rest"))
+  _ = say(edit game, each("next statement", "the statement again", "on to the rest"))
   expect game.phase == :sitting and game.position == lady_day
   expect game.hearing.record == before.hearing.record
 }
 
-fn open_at(position: Size) -> Session {
-  var opening = Page()
-  open_trial(edit opening, position)
-}
-
-// Types lines that are separated by commas, and returns the reply to the last of them.
-fn Session.say(edit self, lines: Str) -> Text {
-  var out = Page()
-  for line in lines.split(',') {
-    out = Page()
-    @respond(edit out, line)
-  }
-
-  flattened(out.lines.join(" "))
-}
-
 test "Wilf waits at Midsummer, and can be called once in each hearing" {
   var game = open_at(midsummer)
-  expect game.say("witnesses").contains(
+  expect say(edit game, "witnesses").contains(
     `Wilf Wilf Tuck, aged nine, on count 2: "It wasn't the goose. Geese don't wag." To bring`
   )
-  expect game.say("call nobody").starts_with("Call whom?")
-  expect game.say("ask 12").starts_with("The statements are numbered from 1 to 11. [35 minutes")
-  expect game.say("record").contains("Count 2: 5 sources against her, 1 for her.")
+  expect say(edit game, "call nobody").starts_with("Call whom?")
+  expect say(edit game, "ask 12")
+    .starts_with("The statements are numbered from 1 to 11. [35 minutes")
+  expect say(edit game, "record").contains("Count 2: 5 sources against her, 1 for her.")
 
-  called = game.say("call wilf")
+  called = say(edit game, "call wilf")
   expect called.contains("statement 12") and called.contains("[32 minutes")
   expect called.contains("Count 2: 5 sources against her, 2 for her.")
-  expect game.say("call WILF").contains("already been called") and game.hearing.minutes_left == 32
-  expect game.say("witnesses").starts_with("Nobody is waiting outside.")
+  expect say(edit game, "call WILF").contains("already been called")
+    and game.hearing.minutes_left == 32
+  expect say(edit game, "witnesses").starts_with("Nobody is waiting outside.")
 
-  asked = game.say("ask 11")
+  asked = say(edit game, "ask 11")
   expect asked.contains("Count 2: 5 sources against her, 1 for her.")
   expect asked.contains("[31 minutes")
 
-  expect game.say("again, witnesses").contains("Wilf") and game.hearing.record.entries.size == 11
+  expect say(edit game, "again, witnesses").contains("Wilf")
+    and game.hearing.record.entries.size == 11
 }
 
 test "calling is offered only while somebody is waiting" {
-  expect first_reply(midsummer, "notes").contains("object, witnesses, call, record")
-  expect first_reply(midsummer, "call wilf").contains("object, record")
-  expect first_reply(lady_day, "notes").contains("object, record")
+  var game = open_at(midsummer)
+  expect say(edit game, "notes").contains("object, witnesses, call, record")
+  expect say(edit game, "call wilf").contains("object, record")
+
+  game = open_at(lady_day)
+  expect say(edit game, "notes").contains("object, record")
 }
 
 // The Beadle's speeches in a reply, each as far as the first comma.
@@ -252,10 +246,10 @@ const turn_after_wilf: List<Text> = [
 
 test "the Beadle has Posy's hearsay struck, and the judgment goes by what he leaves" {
   var game = open_at(midsummer)
-  expect game.say(old_defense).contains("Count 2: 2 sources against her, 1 for her.")
-  expect game.hearing.minutes_left == 9 and not game.say("hint").contains("You can rest")
+  expect say(edit game, old_defense).contains("Count 2: 2 sources against her, 1 for her.")
+  expect game.hearing.minutes_left == 9 and not say(edit game, "hint").contains("You can rest")
 
-  reply = game.say("rest")
+  reply = say(edit game, "rest")
   expect beadle_says(reply)
     == ["Statement 11. How do you know that", "Objection! Statement 11 is hearsay."]
   expect reply.contains("My brother Wilf told me.") and reply.contains("Upheld. Posy Tuck is only")
@@ -268,13 +262,13 @@ test "the Beadle has Posy's hearsay struck, and the judgment goes by what he lea
   expect not judgment_in(reply).contains("somebody with ears")
 
   expect game.hearing.minutes_left == 9
-  expect game.say("record").contains("11. [STRUCK as hearsay] Posy Tuck")
-  expect game.say("notes").contains("11. Posy Tuck: \"My brother Wilf told me.")
+  expect say(edit game, "record").contains("11. [STRUCK as hearsay] Posy Tuck")
+  expect say(edit game, "notes").contains("11. Posy Tuck: \"My brother Wilf told me.")
 }
 
 test "Wilf survives the Beadle, and clears her" {
   var game = open_at(midsummer)
-  reply = game.say("{old_defense}, call wilf, rest")
+  reply = say(edit game, "{old_defense}, call wilf, rest")
   expect beadle_says(reply) == turn_after_wilf
   expect reply.contains("2 sources against her, and 1 source for her. The village needs a lead")
   expect reply.contains("NOT GUILTY") and not reply.contains("PROVED")
@@ -282,24 +276,24 @@ test "Wilf survives the Beadle, and clears her" {
 
 test "Midsummer can be won with nobody called, and then Wilf isn't heard of" {
   var game = open_at(midsummer)
-  judgment = judgment_in(game.say("{old_defense}, a 10, o 10 g, rest"))
+  judgment = judgment_in(say(edit game, "{old_defense}, a 10, o 10 g, rest"))
   expect judgment.contains("NOT GUILTY")
   expect not judgment.contains("Wilf") and not judgment.contains("Geese don't wag")
 }
 
 test "a call that runs into tea is heard, and the Beadle rises only once" {
   var game = open_at(midsummer)
-  expect game.say("{old_defense}, o 1 s").contains("Overruled.")
-  expect game.say("a 1, p 1").contains("[2 minutes until tea]")
+  expect say(edit game, "{old_defense}, o 1 s").contains("Overruled.")
+  expect say(edit game, "a 1, p 1").contains("[2 minutes until tea]")
 
-  reply = game.say("call wilf")
+  reply = say(edit game, "call wilf")
   expect reply.contains("Geese don't wag") and reply.contains("The hearing is over.")
   expect beadle_says(reply) == turn_after_wilf
   expect reply.contains("NOT GUILTY") and reply.contains("the vicar's spaniel")
   expect not reply.contains("could have been won")
 
   before = copy game
-  further = game.say(each("rest", "call wilf"))
+  further = say(edit game, each("rest", "call wilf"))
   expect further.starts_with("Judgment has been given") and not further.contains("Beadle")
   expect game == before
 }
@@ -308,15 +302,15 @@ const michaelmas_defense = "a 1, a 2, a 3, a 4, o 2 h, a 5, a 6, o 5 g, a 7, p 7
 
 test "at Michaelmas the alibi survives the Beadle while its footing stands" {
   var game = open_at(michaelmas)
-  expect game.say(michaelmas_defense).contains("[1 minute until tea]")
-  reply = game.say("rest")
+  expect say(edit game, michaelmas_defense).contains("[1 minute until tea]")
+  reply = say(edit game, "rest")
   expect beadle_says(reply) == ["Statement 14. How do you know that"]
   expect reply.contains("NOT GUILTY")
 }
 
 test "at Michaelmas his question topples an alibi whose footing was struck" {
   var game = open_at(michaelmas)
-  reply = game.say("{michaelmas_defense}, o 1 h")
+  reply = say(edit game, "{michaelmas_defense}, o 1 h")
   expect reply.contains("Upheld.") and reply.contains("The hearing is over.")
   expect beadle_says(reply) == ["Statement 14. How do you know that"]
   expect reply.contains("Down goes statement 14, which Posy Tuck built on statement 1.")
@@ -326,35 +320,37 @@ test "at Michaelmas his question topples an alibi whose footing was struck" {
 
 test "at Lady Day nobody waits, and the Beadle has nothing to ask" {
   var game = open_at(lady_day)
-  expect game.say("witnesses").starts_with("Nobody is waiting outside. [40 minutes")
-  expect game.say("call wilf").contains("that name. Nobody is waiting outside. [40 minutes")
-  reply = game.say("a 3, a 4, a 2, p 2, o 2 b, a 5, o 5 g, a 6, o 6 h, rest")
+  expect say(edit game, "witnesses").starts_with("Nobody is waiting outside. [40 minutes")
+  expect say(edit game, "call wilf").contains("that name. Nobody is waiting outside. [40 minutes")
+  reply = say(edit game, "a 3, a 4, a 2, p 2, o 2 b, a 5, o 5 g, a 6, o 6 h, rest")
   expect beadle_says(reply) == ["I have nothing to ask"] and reply.contains("NOT GUILTY")
 }
 
 test "the tally warns of the Beadle until he has spoken, and never at Lady Day" {
   var game = open_at(midsummer)
-  expect game.say("call wilf").contains("2 for her. She would be convicted. The Beadle is yet to")
-  expect not game.say("rest").contains("yet to speak")
-  expect not game.say("record").contains("yet to speak")
+  expect say(edit game, "call wilf")
+    .contains("2 for her. She would be convicted. The Beadle is yet to")
+  expect not say(edit game, "rest").contains("yet to speak")
+  expect not say(edit game, "record").contains("yet to speak")
 
   game = open_at(lady_day)
   for line in "a 3, a 4, a 2, p 2, o 2 b, a 5, o 5 g, a 6, o 6 h, rest".split(',') {
-    expect not game.say(line).contains("yet to speak") and not game.say("r").contains("Beadle")
+    expect not say(edit game, line).contains("yet to speak")
+      and not say(edit game, "r").contains("Beadle")
   }
 }
 
 test "Christmas follows Michaelmas, is the last trial, and is lost by resting at once" {
   var game = open_at(michaelmas)
-  expect game.say("next").starts_with("CHRISTMAS") and game.position == christmas
-  expect game.say("next").starts_with("That is all the charges there are.")
-  expect game.say("rest").contains("GUILTY on 3 of the 3 counts")
+  expect say(edit game, "next").starts_with("CHRISTMAS") and game.position == christmas
+  expect say(edit game, "next").starts_with("That is all the charges there are.")
+  expect say(edit game, "rest").contains("GUILTY on 3 of the 3 counts")
 }
 
 // The line that Marjorie's hint asks for. She doesn't name a ground, so this tries each on a copy.
 fn Session.hinted_line(self) -> Text {
   var scratch = copy self
-  advice = scratch.say("hint")
+  advice = say(edit scratch, "hint")
   expect not advice.contains("start over")
   if advice.contains("You can rest") { return "rest" }
   if advice.cut_text("to call ").1 is some(name) { return "call {name.cut('.').0}" }
@@ -366,7 +362,7 @@ fn Session.hinted_line(self) -> Text {
   for ground in Ground.all {
     scratch = copy self
     line = "object {number} {ground.name}"
-    ruling = scratch.say(line).cut_text("The hearing is over.").0
+    ruling = say(edit scratch, line).cut_text("The hearing is over.").0
     if ruling.contains("Upheld.") { return line }
   }
 
@@ -377,7 +373,7 @@ test "the hints win Christmas, and the same moves lose with one question too man
   var game = open_at(christmas), lines = List<Text>(), won = ""
   while game.phase == :sitting {
     line = game.hinted_line()
-    won = game.say(line)
+    won = say(edit game, line)
     lines.push(line)
   }
 
@@ -388,10 +384,10 @@ test "the hints win Christmas, and the same moves lose with one question too man
   at = each(0..=lines.size)
   remedy = if at == lines.size { "type undo" } else { "start over" }
   lines.insert(at, "ask 8, press 8")
-  _ = game.say("again, {lines.join(",")}")
-  expect game.phase == :sitting and game.say("hint").contains(remedy)
+  _ = say(edit game, "again, {lines.join(",")}")
+  expect game.phase == :sitting and say(edit game, "hint").contains(remedy)
 
-  lost = game.say("rest")
+  lost = say(edit game, "rest")
   expect beadle_says(lost)
     .has("Objection! Statement 16 is the word of a witness who could not see.")
   expect lost.contains("Dr Fenn was looking from the surgery window, and Miss Larch has told us")
@@ -404,62 +400,63 @@ test "the hints win Christmas, and the same moves lose with one question too man
 // Expects `undo` to be refused with this reason, and to change nothing.
 fn Session.expect_no_undo(edit self, reason: Str) {
   before = copy self
-  reply = @say("undo")
+  reply = say(edit self, "undo")
   expect reply.contains(reason) and not reply.contains("taken back")
   expect self == before
 }
 
 test "an overruled objection is taken back, and the right one can be made" {
   var game = open_at(lady_day)
-  expect game.say("a 2, p 2, o 2 s").contains("Overruled.") and game.hearing.minutes_left == 33
+  expect say(edit game, "a 2, p 2, o 2 s").contains("Overruled.")
+    and game.hearing.minutes_left == 33
 
-  undone = game.say("undo")
+  undone = say(edit game, "undo")
   expect undone.contains("The objection to statement 2 is taken back.")
   expect not undone.contains("Count 1")
   expect undone.ends_with(
     "[38 minutes until tea] ask, press, object, record, notes, hint, rest, help"
   )
 
-  reply = game.say("o 2 b")
+  reply = say(edit game, "o 2 b")
   expect reply.contains("Upheld.") and reply.contains("5 sources against her")
   expect reply.contains("[33 minutes")
 }
 
 test "undo reaches past lines that took no time, and the court forgets the answer" {
   var game = open_at(lady_day)
-  expect game.say("a 3").contains("5 sources against her") and game.hearing.minutes_left == 39
+  expect say(edit game, "a 3").contains("5 sources against her") and game.hearing.minutes_left == 39
 
-  undone = game.say("record, hint, honk, a 3, a 99, UNDO")
+  undone = say(edit game, "record, hint, honk, a 3, a 99, UNDO")
   expect undone.contains("The question about statement 3 is taken back.")
   expect undone.contains("Count 1: 6 sources against her") and undone.contains("[40 minutes")
-  expect game.say("notes").starts_with("You have asked nothing yet.")
+  expect say(edit game, "notes").starts_with("You have asked nothing yet.")
 
-  reply = game.say("o 3 h")
+  reply = say(edit game, "o 3 h")
   expect reply.contains("Overruled. Nobody has asked Mr Tuck") and reply.contains("[35 minutes")
 }
 
 test "there is one undo in each hearing" {
   var game = open_at(lady_day)
-  expect game.say("a 3, a 4, undo").contains("5 sources against her")
+  expect say(edit game, "a 3, a 4, undo").contains("5 sources against her")
   expect game.hearing.minutes_left == 39
   game.expect_no_undo("You have had your undo")
 
-  expect game.say("a 4").contains("4 sources against her") and game.hearing.minutes_left == 38
+  expect say(edit game, "a 4").contains("4 sources against her") and game.hearing.minutes_left == 38
   game.expect_no_undo("You have had your undo")
 
-  expect game.say("again, a 5, undo").contains("[40 minutes")
-  expect game.say("next, a 1, undo").contains("[35 minutes")
+  expect say(edit game, "again, a 5, undo").contains("[40 minutes")
+  expect say(edit game, "next, a 1, undo").contains("[35 minutes")
 }
 
 test "a next that's refused gives no fresh undo" {
   var game = open_at(each(lady_day, christmas))
-  _ = game.say("a 1, undo, a 1, next")
+  _ = say(edit game, "a 1, undo, a 1, next")
   game.expect_no_undo("You have had your undo")
 }
 
 test "a move in an earlier hearing can't be taken back" {
   var game = open_at(lady_day)
-  _ = game.say("a 3, {each("again", "next trial")}")
+  _ = say(edit game, "a 3, {each("again", "next trial")}")
   game.expect_no_undo("You have made no move yet.")
 }
 
@@ -468,28 +465,28 @@ test "an undo that's refused or not understood is still there to use" {
   game.expect_no_undo("You have made no move yet.")
   expect game.hearing.minutes_left == 40
 
-  _ = game.say("a 5")
+  _ = say(edit game, "a 5")
   for line in ["undo 5", "undo statement"] {
-    reply = game.say(line)
+    reply = say(edit game, line)
     expect reply.starts_with("The magistrate does not follow you.")
       and reply.contains("[39 minutes")
   }
 
-  expect game.say("undo").contains("[40 minutes")
+  expect say(edit game, "undo").contains("[40 minutes")
 }
 
 test "a call isn't taken back, but a question after it is" {
   var game = open_at(midsummer)
-  _ = game.say("a 2, call wilf")
+  _ = say(edit game, "a 2, call wilf")
   game.expect_no_undo("Your last move was a call.")
-  expect game.hearing.minutes_left == 31 and game.say("record").contains("12. Wilf Tuck")
-  expect game.say("notes").contains(flattened(game.hearing.testimony[1].answer))
+  expect game.hearing.minutes_left == 31 and say(edit game, "record").contains("12. Wilf Tuck")
+  expect say(edit game, "notes").contains(unwrapped(game.hearing.testimony[1].answer))
 
-  asked = game.say("a 11")
+  asked = say(edit game, "a 11")
   expect asked.contains("Count 2: 5 sources against her, 1 for her.")
   expect asked.contains("[30 minutes")
 
-  undone = game.say("undo")
+  undone = say(edit game, "undo")
   expect undone.contains(
     "Count 2: 5 sources against her, 2 for her. She would be convicted. The Beadle is yet to speak."
   )
@@ -498,41 +495,41 @@ test "a call isn't taken back, but a question after it is" {
 
 test "taking back the one question too many saves Christmas" {
   var game = open_at(christmas)
-  _ = game.say("a 1, a 2, a 3, p 1, call jem, a 15, p 15, o 1 b, a 6, a 7, a 10, o 6 h")
-  expect game.say("call fenn, a 13, call annie, a 8, p 8").contains("cotton wool")
-  expect game.hearing.minutes_left == 4 and not game.say("hint").contains("You can rest")
+  _ = say(edit game, "a 1, a 2, a 3, p 1, call jem, a 15, p 15, o 1 b, a 6, a 7, a 10, o 6 h")
+  expect say(edit game, "call fenn, a 13, call annie, a 8, p 8").contains("cotton wool")
+  expect game.hearing.minutes_left == 4 and not say(edit game, "hint").contains("You can rest")
 
-  undone = game.say("undo")
+  undone = say(edit game, "undo")
   expect undone.contains("The further question about statement 8 is taken back.")
   expect undone.contains("[5 minutes")
 
-  notes = game.say("notes")
-  expect notes.contains(flattened(game.hearing.testimony[7].answer))
-  expect not notes.contains("cotton wool") and game.say("hint").contains("You can rest")
+  notes = say(edit game, "notes")
+  expect notes.contains(unwrapped(game.hearing.testimony[7].answer))
+  expect not notes.contains("cotton wool") and say(edit game, "hint").contains("You can rest")
 
-  reply = game.say("rest")
+  reply = say(edit game, "rest")
   expect reply.contains("On the Beadle's objection, I have struck out statement 14 (guesswork).")
   expect reply.contains("NOT GUILTY")
 }
 
 test "nothing is taken back once the hearing is over" {
   var game = open_at(lady_day)
-  expect game.say("o 1 h,".repeat(7) + "o 1 h").contains("I find the goose GUILTY")
+  expect say(edit game, "o 1 h,".repeat(7) + "o 1 h").contains("I find the goose GUILTY")
   game.expect_no_undo("Judgment has been given, and the court is at tea. [The court has risen]")
 
-  _ = game.say("again, a 3, rest")
+  _ = say(edit game, "again, a 3, rest")
   game.expect_no_undo("Judgment has been given, and the court is at tea. [The court has risen]")
 }
 
 test "undo brings back no statement that was struck or toppled, and is kept for later" {
   var game = open_at(lady_day)
-  expect game.say("a 2, p 2, o 2 b").contains("Upheld.")
+  expect say(edit game, "a 2, p 2, o 2 b").contains("Upheld.")
   game.expect_no_undo("what has left the record never comes back")
 
-  expect game.say("a 3").contains("Down goes statement 3")
+  expect say(edit game, "a 3").contains("Down goes statement 3")
   game.expect_no_undo("what has left the record never comes back")
 
-  expect game.say("a 5, undo").contains("The question about statement 5 is taken back.")
+  expect say(edit game, "a 5, undo").contains("The question about statement 5 is taken back.")
 }
 
 // A plain model of undo, which goes by the lines that were typed, and never undoes anything.
@@ -543,8 +540,8 @@ type Diary {
 }
 
 fn replayed(position: Size, lines: [Text]) -> Session {
-  var game = open_at(position), out = Page()
-  for line in lines { game.respond(edit out, line) }
+  var game = open_at(position)
+  for line in lines { _ = enter(edit game, line) }
   game
 }
 
@@ -574,22 +571,20 @@ test "every reply is what it would have been without the move that was taken bac
   for (step, regrets) in turns {
     for line in step.lines() + if regrets { ["undo"] } else { [] } {
       order: Command? = command.parse(line) catch _ { none }
-      var out = Page()
-      game.respond(edit out, line)
+      out = enter(edit game, line)
 
       if order == :undo {
         can_undo = diary.can_undo()
-        expect flattened(out.lines.join(" ")).contains("is taken back.") == can_undo
+        expect text_of(out).contains("is taken back.") == can_undo
         if can_undo {
           _ = diary.lines.pop()
           diary.is_spent = true
         }
       } else {
         before = replayed(diary.position, diary.lines)
-        var plain = copy before, expected = Page()
+        var plain = copy before
         if order == :hint and diary.is_spent { plain.undo = :spent }
-        plain.respond(edit expected, line)
-        expect out.lines == expected.lines
+        expect out.lines == enter(edit plain, line).lines
 
         if order == :again or plain.position != before.position {
           diary = Diary { position: plain.position }
@@ -608,8 +603,8 @@ test "every reply is what it would have been without the move that was taken bac
 fn Session.follow_the_hints(edit self) -> Text {
   var reply = ""
   while @phase == :sitting {
-    expect not @say("hint").contains("undo")
-    reply = @say(@hinted_line())
+    expect not say(edit self, "hint").contains("undo")
+    reply = say(edit self, @hinted_line())
   }
 
   reply
@@ -618,13 +613,13 @@ fn Session.follow_the_hints(edit self) -> Text {
 test "after two wasted objections, she wins by keeping one of hers for last" {
   (position, lines) = each((christmas, "o 4 h, o 4 h"), (midsummer, "o 1 h, o 1 h"))
   var game = open_at(position)
-  expect game.say(lines).contains("[25 minutes")
+  expect say(edit game, lines).contains("[25 minutes")
   expect game.follow_the_hints().contains("NOT GUILTY")
 }
 
 // Expects the hint to say to type undo, and to suggest nothing else.
 fn Session.expect_hint_to_undo(edit self) {
-  advice = @say("hint").cut('[').0
+  advice = say(edit self, "hint").cut('[').0
   expect advice.contains("type undo") and not advice.bytes.any(byte => byte.is_digit())
   for word in ["statement", "call", "rest", "again", "start over"] {
     expect not advice.contains(word)
@@ -634,9 +629,9 @@ fn Session.expect_hint_to_undo(edit self) {
 test "she says to undo a slip that has spoiled her plan, and then wins" {
   (lines, minutes) = each(("a 8, p 8", 33), ("o 4 h, o 4 h, a 4", 24))
   var game = open_at(christmas)
-  expect game.say(lines).contains("[{minutes} minutes")
+  expect say(edit game, lines).contains("[{minutes} minutes")
   game.expect_hint_to_undo()
-  expect game.say("undo").contains("[{minutes + 1} minutes")
+  expect say(edit game, "undo").contains("[{minutes + 1} minutes")
   expect game.follow_the_hints().contains("NOT GUILTY")
 }
 
@@ -647,7 +642,7 @@ test "she says to start over if the slip is too far back, or undo would be refus
     (michaelmas, "a 1, a 2, o 1 h"),
   )
   var game = open_at(position)
-  advice = game.say("{lines}, hint")
+  advice = say(edit game, "{lines}, hint")
   expect advice.contains("start over") and not advice.contains("undo")
   if position == michaelmas {
     game.expect_no_undo("what has left the record never comes back")
@@ -656,23 +651,23 @@ test "she says to start over if the slip is too far back, or undo would be refus
 
 test "she doesn't spend the undo on a slip that her plan can afford" {
   var game = open_at(lady_day)
-  advice = game.say("o 1 h, hint")
+  advice = say(edit game, "o 1 h, hint")
   expect advice.contains("statement 2") and not advice.contains("undo")
 }
 
 // Expects the hint that a plain model gives. Unless that says to start over, obeying it has to win.
 fn Session.expect_sound_hints(self) {
   var game = copy self, undone = copy self
-  can_undo = undone.say("undo").contains("is taken back.")
+  can_undo = say(edit undone, "undo").contains("is taken back.")
   if not plan_wins(@hearing) {
     if not (can_undo and plan_wins(undone.hearing)) {
-      advice = game.say("hint")
+      advice = say(edit game, "hint")
       expect advice.contains("start over") and not advice.contains("undo")
       return
     }
 
     game.expect_hint_to_undo()
-    _ = game.say("undo")
+    _ = say(edit game, "undo")
   }
 
   expect game.follow_the_hints().contains("NOT GUILTY")
@@ -682,10 +677,11 @@ test "after any slip, she says to undo exactly when only that saves her plan" {
   var game = open_at(each(0..docket.trials.size))
 
   // The slip is made at once, or when time is short, or when the undo is spent.
-  _ = game.say(each("", "o 1 s, o 1 s", "a 1, undo"))
+  _ = say(edit game, each("", "o 1 s, o 1 s", "a 1, undo"))
   number = each(1..=game.hearing.record.entries.size)
-  _ = game.say(
-    each("a {number}", "a {number}, p {number}", "o {number} h", "a {number}, o {number} h")
+  _ = say(
+    edit game,
+    each("a {number}", "a {number}, p {number}", "o {number} h", "a {number}, o {number} h"),
   )
   game.expect_sound_hints()
 }
@@ -701,86 +697,89 @@ test "whatever is typed, a hint that doesn't say to start over leads to her acqu
   var game = open_at(Int(first) % docket.trials.size)
   for (streak, step) in detours {
     for _ in 0..streak {
-      if game.phase == :sitting and plan_wins(game.hearing) { _ = game.say(game.hinted_line()) }
+      if game.phase == :sitting and plan_wins(game.hearing) {
+        _ = say(edit game, game.hinted_line())
+      }
     }
 
-    var out = Page()
-    for line in step.lines() { game.respond(edit out, line) }
+    for line in step.lines() { _ = enter(edit game, line) }
     if game.phase == :sitting { game.expect_sound_hints() }
   }
 }
 
 test "next is refused in the middle of a hearing, and next trial leaves it" {
   var game = open_at(lady_day)
-  expect game.say("a 3, a 4, a 2, p 2, o 2 b").contains("[31 minutes")
+  expect say(edit game, "a 3, a 4, a 2, p 2, o 2 b").contains("[31 minutes")
 
   before = copy game
   for _ in 0..2 {
-    reply = game.say("next")
+    reply = say(edit game, "next")
     expect game == before
     expect reply.contains("can rest") and reply.contains("type next trial")
     expect reply.contains("[31 minutes")
   }
 
-  expect game.say("record").contains("2. [STRUCK as blind]")
-  opening = game.say("next trial")
+  expect say(edit game, "record").contains("2. [STRUCK as blind]")
+  opening = say(edit game, "next trial")
   expect opening.starts_with("MIDSUMMER") and opening.contains("[35 minutes")
 }
 
 test "undo reaches past a next that was refused" {
   var game = open_at(lady_day)
-  expect game.say("a 3, next, undo").contains("[40 minutes") and game.position == lady_day
+  expect say(edit game, "a 3, next, undo").contains("[40 minutes") and game.position == lady_day
 }
 
 test "next goes on if none of my minutes are used, or judgment has been given" {
   var game = open_at(lady_day)
   lines = each("", "a 99, hint", "a 3, undo", "a 3, rest")
-  expect game.say("{lines}, {each("next", "next trial")}").starts_with("MIDSUMMER")
+  expect say(edit game, "{lines}, {each("next", "next trial")}").starts_with("MIDSUMMER")
   expect game == open_at(midsummer)
 }
 
 test "no trial follows Christmas, however it's asked for" {
   var game = open_at(christmas)
-  _ = game.say("a 1")
+  _ = say(edit game, "a 1")
   for line in ["next", "next trial"] {
-    expect game.say(line).starts_with("That is all the charges there are. For now. [34 minutes")
+    expect say(edit game, line)
+      .starts_with("That is all the charges there are. For now. [34 minutes")
   }
 }
 
 test "at Christmas, witnesses are called by their whole names" {
   var game = open_at(christmas)
-  fenn = game.say("call Dr Fenn")
+  fenn = say(edit game, "call Dr Fenn")
   expect fenn.contains("15. Dr Fenn") and fenn.contains("[32 minutes")
-  jem = game.say("CALL JEM DRAY")
+  jem = say(edit game, "CALL JEM DRAY")
   expect jem.contains("16. Jem Dray") and jem.contains("[29 minutes")
-  expect game.say("call fenn").contains("already been called")
+  expect say(edit game, "call fenn").contains("already been called")
 
-  refusal = game.say("call Dray")
+  refusal = say(edit game, "call Dray")
   expect refusal.contains("Nat and Annie") and refusal.contains("[29 minutes")
   expect not refusal.contains("Jem") and not refusal.contains("Fenn")
-  expect game.say("call Old Nat, call Ribbon Annie").contains("[23 minutes")
+  expect say(edit game, "call Old Nat, call Ribbon Annie").contains("[23 minutes")
 }
 
 test "Tuck isn't enough to call Wilf, and the refusal says what is" {
   var game = open_at(midsummer)
   for line in ["call Tuck", "call Mr Tuck"] {
-    refusal = game.say(line)
+    refusal = say(edit game, line)
     expect refusal.contains("Wilf") and refusal.contains("[35 minutes")
     expect not refusal.contains("Nobody")
   }
 
-  called = game.say("call Wilf Tuck")
+  called = say(edit game, "call Wilf Tuck")
   expect called.contains("12. Wilf Tuck") and called.contains("[32 minutes")
-  expect game.say("call Tuck").contains("Nobody is waiting outside.")
+  expect say(edit game, "call Tuck").contains("Nobody is waiting outside.")
 }
 
 test "what I'm heard to say in calling a witness can be typed, with the same effect" {
   position = each(midsummer, christmas)
   waiting = docket.trials[position].waiting
   name = waiting[each(0..waiting.size)].statement.witness.short_name
-  reply = first_reply(position, "call {name}")
+  var game = open_at(position), other = open_at(position)
+  reply = say(edit game, "call {name}")
   said = reply.split('"').get(1) else panic("nobody speaks")
-  expect first_reply(position, each(copy said, said.lower_ascii(), said.upper_ascii())) == reply
+  expect say(edit other, each(copy said, said.lower_ascii(), said.upper_ascii())) == reply
 }
 
 test "a call is heard for just the names of those who wait, and otherwise lists them" {
@@ -790,7 +789,7 @@ test "a call is heard for just the names of those who wait, and otherwise lists 
     if each(true, false) {
       waiting.push(person)
     } else {
-      _ = opened.say("call {person.short_name}")
+      _ = say(edit opened, "call {person.short_name}")
     }
   }
 
@@ -798,7 +797,7 @@ test "a call is heard for just the names of those who wait, and otherwise lists 
   words = titles.join(" ").words().map(word => copy word)
   for name in titles + words + ["", "nobody", "Jem Fenn", "Jem Nat Annie"] {
     var game = copy opened
-    reply = game.say("call {name}")
+    reply = say(edit game, "call {name}")
     if waiting.first_where(person => name == person.title or name == person.short_name)
         is some(person) {
       expect reply.contains("Call {person.title}!")
@@ -813,24 +812,25 @@ test "a call is heard for just the names of those who wait, and otherwise lists 
 
 test "an objection's ground may come first, and alone it gets asked for its number" {
   var game = open_at(lady_day)
-  _ = game.say("ask 3")
-  advice = game.say("object hearsay")
+  _ = say(edit game, "ask 3")
+  advice = say(edit game, "object hearsay")
   expect advice.starts_with("Which statement?") and advice.contains("as in: object 2 hearsay")
   expect advice.contains("[39 minutes")
 
-  ruling = game.say("object hearsay 3")
+  ruling = say(edit game, "object hearsay 3")
   expect ruling.contains("Upheld.") and ruling.contains("[34 minutes")
 }
 
 test "a question may end in a question mark, but what can't be undone may not" {
   var game = open_at(lady_day)
-  expect game.say("ask 3?").contains("[39 minutes")
+  expect say(edit game, "ask 3?").contains("[39 minutes")
 
   before = copy game
   for line in ["undo?", "rest?", "next trial?"] {
-    expect game.say(line).starts_with("The magistrate does not follow you.") and game == before
+    expect say(edit game, line).starts_with("The magistrate does not follow you.")
+      and game == before
   }
 
-  expect game.say("?").starts_with("You speak for the goose.")
-  expect game.say("object hearsay, object hearsay 3").contains("[34 minutes")
+  expect say(edit game, "?").starts_with("You speak for the goose.")
+  expect say(edit game, "object hearsay, object hearsay 3").contains("[34 minutes")
 }
