@@ -1,3 +1,19 @@
+import ./helpers { lady_day }
+import ./session { open_at, say }
+
+// The words that are left once "I ... my case" is taken off the ends of a line.
+fn without_formalities(line: Str) -> Text {
+  var bare = line.words().list().join(" ")
+  for ending in [" my case", " the case", " case"] { bare = copy bare.trim_suffix(ending) }
+  bare.trim_prefix("i ")
+}
+
+type Reading = understood(Command) | refused(Mistake)
+
+fn reading(line: Str) -> Reading {
+  :understood(parse(line)) catch mistake { :refused(mistake) }
+}
+
 expect parse("ask 1") == :move(:ask(0))
 expect parse("  P 12 ") == :move(:press(11))
 expect parse("I object to statement 3 as hearsay!") == :move(:object(2, :hearsay))
@@ -63,13 +79,6 @@ test "undo has to be all that the line says" {
   expect parse(each("undo {word}", "{word} undo")) fails :unknown
 }
 
-// The words that are left once "I ... my case" is taken off the ends of a line.
-fn without_formalities(line: Str) -> Text {
-  var bare = line.words().list().join(" ")
-  for ending in [" my case", " the case", " case"] { bare = copy bare.trim_suffix(ending) }
-  bare.trim_prefix("i ")
-}
-
 test "a line can end the hearing or throw it away only if it says nothing else" {
   vocabulary = fillers + ["", "2", "case", "rest", "again", "next", "trial", "quit", "exit"]
   pairs = vocabulary.flat_map(first => vocabulary.map(second => "{first} {second}"))
@@ -93,12 +102,6 @@ test "a call needs exactly one name" {
   expect parse("call {each("", "nobody", "12", "wil", "wilf posy")}") fails :no_name
 }
 
-type Reading = understood(Command) | refused(Mistake)
-
-fn reading(line: Str) -> Reading {
-  :understood(parse(line)) catch mistake { :refused(mistake) }
-}
-
 test "a closing question mark changes nothing, except that it stops what can't be undone" {
   ending = each("?", " ?", "??", "?!", "!? ", "?\"\r")
   vocabulary: List<Text> = [
@@ -120,4 +123,41 @@ test "a closing question mark changes nothing, except that it stops what can't b
 test "a question mark anywhere else isn't punctuation" {
   expect parse(each("ask? 2", "?ask 2", "? rest", "next? trial")) fails :unknown
   expect parse("ask 1?2") fails :no_number
+}
+
+// In a whole game.
+
+test "a line about a statement doesn't end the hearing or throw it away" {
+  var game = open_at(lady_day)
+  _ = say(edit game, "ask 5, object 5 guesswork")
+
+  before = copy game
+  _ = say(edit game, each("next statement", "the statement again", "on to the rest"))
+  expect game.phase == :sitting and game.position == lady_day
+  expect game.hearing.record == before.hearing.record
+}
+
+test "an objection's ground may come first, and alone it gets asked for its number" {
+  var game = open_at(lady_day)
+  _ = say(edit game, "ask 3")
+  advice = say(edit game, "object hearsay")
+  expect advice.starts_with("Which statement?") and advice.contains("as in: object 2 hearsay")
+  expect advice.contains("[39 minutes")
+
+  ruling = say(edit game, "object hearsay 3")
+  expect ruling.contains("Upheld.") and ruling.contains("[34 minutes")
+}
+
+test "a question may end in a question mark, but what can't be undone may not" {
+  var game = open_at(lady_day)
+  expect say(edit game, "ask 3?").contains("[39 minutes")
+
+  before = copy game
+  for line in ["undo?", "rest?", "next trial?"] {
+    expect say(edit game, line).starts_with("The magistrate does not follow you.")
+      and game == before
+  }
+
+  expect say(edit game, "?").starts_with("You speak for the goose.")
+  expect say(edit game, "object hearsay, object hearsay 3").contains("[34 minutes")
 }

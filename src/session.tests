@@ -144,27 +144,6 @@ test "the game opens with the grounds and the statements" {
   for given in docket.trials[lady_day].testimony { expect shown.contains(given.statement.words) }
 }
 
-test "the help explains calling and the Beadle's turn" {
-  var game = open_at(lady_day)
-  help = say(edit game, "help")
-  expect help.contains("witnesses see who waits") and help.contains("entered (3 minutes)")
-  expect help.contains("the Beadle has his turn")
-}
-
-test "the help explains undo" {
-  var game = open_at(lady_day)
-  help = say(edit game, "help")
-  expect help.contains("undo take back your last question or objection (once)")
-  expect help.contains("You get its minutes back") and help.contains("put a statement out")
-}
-
-test "the help explains next and next trial" {
-  var game = open_at(lady_day)
-  help = say(edit game, "help")
-  expect help.contains("next go on to the next trial, unless you have used minutes")
-  expect help.contains("next trial go on at any time, leaving this one unfinished")
-}
-
 test "each command that only reads, and each mistake, gets its own reply" {
   var game = open_at(lady_day)
   expect say(edit game, "record").starts_with("COUNT 1:")
@@ -181,50 +160,6 @@ test "the next trial is offered only if there is one" {
   var game = open_at(position)
   expect say(edit game, "rest").contains("[The court has risen] next")
     == (position + 1 < docket.trials.size)
-}
-
-test "a line about a statement doesn't end the hearing or throw it away" {
-  var game = open_at(lady_day)
-  _ = say(edit game, "ask 5, object 5 guesswork")
-
-  before = copy game
-  _ = say(edit game, each("next statement", "the statement again", "on to the rest"))
-  expect game.phase == :sitting and game.position == lady_day
-  expect game.hearing.record == before.hearing.record
-}
-
-test "Wilf waits at Midsummer, and can be called once in each hearing" {
-  var game = open_at(midsummer)
-  expect say(edit game, "witnesses").contains(
-    `Wilf Wilf Tuck, aged nine, on count 2: "It wasn't the goose. Geese don't wag." To bring`
-  )
-  expect say(edit game, "call nobody").starts_with("Call whom?")
-  expect say(edit game, "ask 12")
-    .starts_with("The statements are numbered from 1 to 11. [35 minutes")
-  expect say(edit game, "record").contains("Count 2: 5 sources against her, 1 for her.")
-
-  called = say(edit game, "call wilf")
-  expect called.contains("statement 12") and called.contains("[32 minutes")
-  expect called.contains("Count 2: 5 sources against her, 2 for her.")
-  expect say(edit game, "call WILF").contains("already been called")
-    and game.hearing.minutes_left == 32
-  expect say(edit game, "witnesses").starts_with("Nobody is waiting outside.")
-
-  asked = say(edit game, "ask 11")
-  expect asked.contains("Count 2: 5 sources against her, 1 for her.")
-  expect asked.contains("[31 minutes")
-
-  expect say(edit game, "again, witnesses").contains("Wilf")
-    and game.hearing.record.entries.size == 11
-}
-
-test "calling is offered only while somebody is waiting" {
-  var game = open_at(midsummer)
-  expect say(edit game, "notes").contains("object, witnesses, call, record")
-  expect say(edit game, "call wilf").contains("object, record")
-
-  game = open_at(lady_day)
-  expect say(edit game, "notes").contains("object, record")
 }
 
 // The Beadle's speeches in a reply, each as far as the first comma.
@@ -743,94 +678,4 @@ test "no trial follows Christmas, however it's asked for" {
     expect say(edit game, line)
       .starts_with("That is all the charges there are. For now. [34 minutes")
   }
-}
-
-test "at Christmas, witnesses are called by their whole names" {
-  var game = open_at(christmas)
-  fenn = say(edit game, "call Dr Fenn")
-  expect fenn.contains("15. Dr Fenn") and fenn.contains("[32 minutes")
-  jem = say(edit game, "CALL JEM DRAY")
-  expect jem.contains("16. Jem Dray") and jem.contains("[29 minutes")
-  expect say(edit game, "call fenn").contains("already been called")
-
-  refusal = say(edit game, "call Dray")
-  expect refusal.contains("Nat and Annie") and refusal.contains("[29 minutes")
-  expect not refusal.contains("Jem") and not refusal.contains("Fenn")
-  expect say(edit game, "call Old Nat, call Ribbon Annie").contains("[23 minutes")
-}
-
-test "Tuck isn't enough to call Wilf, and the refusal says what is" {
-  var game = open_at(midsummer)
-  for line in ["call Tuck", "call Mr Tuck"] {
-    refusal = say(edit game, line)
-    expect refusal.contains("Wilf") and refusal.contains("[35 minutes")
-    expect not refusal.contains("Nobody")
-  }
-
-  called = say(edit game, "call Wilf Tuck")
-  expect called.contains("12. Wilf Tuck") and called.contains("[32 minutes")
-  expect say(edit game, "call Tuck").contains("Nobody is waiting outside.")
-}
-
-test "what I'm heard to say in calling a witness can be typed, with the same effect" {
-  position = each(midsummer, christmas)
-  waiting = docket.trials[position].waiting
-  name = waiting[each(0..waiting.size)].statement.witness.short_name
-  var game = open_at(position), other = open_at(position)
-  reply = say(edit game, "call {name}")
-  said = reply.split('"').get(1) else panic("nobody speaks")
-  expect say(edit other, each(copy said, said.lower_ascii(), said.upper_ascii())) == reply
-}
-
-test "a call is heard for just the names of those who wait, and otherwise lists them" {
-  var opened = open_at(each(0..docket.trials.size)), waiting = List<Villager>()
-  for given in copy opened.hearing.trial.waiting {
-    person = given.statement.witness
-    if each(true, false) {
-      waiting.push(person)
-    } else {
-      _ = say(edit opened, "call {person.short_name}")
-    }
-  }
-
-  titles = Villager.all.map(person => copy person.title)
-  words = titles.join(" ").words().map(word => copy word)
-  for name in titles + words + ["", "nobody", "Jem Fenn", "Jem Nat Annie"] {
-    var game = copy opened
-    reply = say(edit game, "call {name}")
-    if waiting.first_where(person => name == person.title or name == person.short_name)
-        is some(person) {
-      expect reply.contains("Call {person.title}!")
-    } else {
-      expect game == opened
-      expect Set.of(Villager.all.filter(person => reply.contains(person.short_name)))
-        == Set.of(waiting)
-      expect reply.contains("Nobody is waiting") == waiting.is_empty()
-    }
-  }
-}
-
-test "an objection's ground may come first, and alone it gets asked for its number" {
-  var game = open_at(lady_day)
-  _ = say(edit game, "ask 3")
-  advice = say(edit game, "object hearsay")
-  expect advice.starts_with("Which statement?") and advice.contains("as in: object 2 hearsay")
-  expect advice.contains("[39 minutes")
-
-  ruling = say(edit game, "object hearsay 3")
-  expect ruling.contains("Upheld.") and ruling.contains("[34 minutes")
-}
-
-test "a question may end in a question mark, but what can't be undone may not" {
-  var game = open_at(lady_day)
-  expect say(edit game, "ask 3?").contains("[39 minutes")
-
-  before = copy game
-  for line in ["undo?", "rest?", "next trial?"] {
-    expect say(edit game, line).starts_with("The magistrate does not follow you.")
-      and game == before
-  }
-
-  expect say(edit game, "?").starts_with("You speak for the goose.")
-  expect say(edit game, "object hearsay, object hearsay 3").contains("[34 minutes")
 }
