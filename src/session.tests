@@ -1,8 +1,7 @@
 import ./beadle { beadle_says }
 import ./helpers { christmas, lady_day, michaelmas, midsummer, plan_wins, text_of, unwrapped }
-import ./invented
-import ./trial { Move }
-import ./village { Villager }
+import ./inputs { Input }
+import ./undo { expect_no_undo }
 
 pub fn open_at(position: Size) -> Session {
   var opening = Page()
@@ -23,37 +22,15 @@ pub fn say(edit game: Session, lines: Str) -> Text {
   text_of(reply)
 }
 
-type Number = Int where 0 <= it <= 19
-
-type Step =
-  | ask(Number)
-  | press(Number)
-  | object(Number, Ground)
-  | examine(Number, Ground)  // All three in turn, so that objections are often upheld.
-  | call(Villager)
-  | word(Word)
-  | anything(Text)
-
-type Word = record | notes | witnesses | hint | help | undo | rest | again | next | next_trial
-
-fn Step.lines(self) -> List<Text> {
-  match self {
-    :ask(number) => ["ask {number}"]
-    :press(number) => ["press {number}"]
-    :object(number, ground) => ["object {number} {ground.name}"]
-    :examine(number, ground) => ["a {number}", "p {number}", "o {number} {ground.name}"]
-    :call(person) => ["call {person.short_name}"]
-    :word(word) => [word.name.replace("_", " ")]
-    :anything(text) => [text]
-  }
-}
+// Spends the undo without taking anything back, which no line can do.
+pub fn spend_undo(edit game: Session) { game.undo = :spent }
 
 test "whatever is typed, lines fit, and no answer is shown before it's asked for" (
   first: u8,
-  steps: List<Step>,
+  inputs: List<Input>,
 ) {
   var game = open_at(Int(first) % docket.trials.size)
-  for line in steps.flat_map(step => step.lines()) {
+  for line in inputs.flat_map(input => input.lines()) {
     out = enter(edit game, line)
     expect out.lines.all(row => row.char_count() <= 76)
 
@@ -92,28 +69,12 @@ test "every objection to every fully questioned statement is ruled on as scripte
   }
 }
 
-// The moves that a step's lines stand for. There's no statement 0.
-fn Step.moves(self) -> List<Move> {
-  match self {
-    :ask(number) if number > 0 => [:ask(number - 1)]
-    :press(number) if number > 0 => [:press(number - 1)]
-    :object(number, ground) if number > 0 => [:object(number - 1, ground)]
-    :examine(number, ground) if number > 0 => [
-      :ask(number - 1),
-      :press(number - 1),
-      :object(number - 1, ground),
-    ]
-    :call(person) => [:call(person)]
-    else => []
-  }
-}
-
-test "each typed move is played once, until tea" (first: u8, steps: List<Step>) {
+test "each typed move is played once, until tea" (first: u8, inputs: List<Input>) {
   var game = open_at(Int(first) % docket.trials.size)
   var hearing = Hearing(docket.trials[Int(first) % docket.trials.size])
-  for step in steps.filter(step => step is not :word(_) | :anything(_)) {
-    for line in step.lines() { _ = enter(edit game, line) }
-    for move in step.moves() {
+  for input in inputs.filter(input => input is not :word(_) | :anything(_)) {
+    for line in input.lines() { _ = enter(edit game, line) }
+    for move in input.moves() {
       if hearing.minutes_left > 0 { _ = hearing.play(move) }
     }
 
@@ -220,208 +181,6 @@ test "the hints win Christmas, and the same moves lose with one question too man
   expect lost.contains("GUILTY on 1 of the 3 counts. She will return the sixpence")
 }
 
-// Expects `undo` to be refused with this reason, and to change nothing.
-fn Session.expect_no_undo(edit self, reason: Str) {
-  before = copy self
-  reply = say(edit self, "undo")
-  expect reply.contains(reason) and not reply.contains("taken back")
-  expect self == before
-}
-
-test "an overruled objection is taken back, and the right one can be made" {
-  var game = open_at(lady_day)
-  expect say(edit game, "a 2, p 2, o 2 s").contains("Overruled.")
-    and game.hearing.minutes_left == 33
-
-  undone = say(edit game, "undo")
-  expect undone.contains("The objection to statement 2 is taken back.")
-  expect not undone.contains("Count 1")
-  expect undone.ends_with(
-    "[38 minutes until tea] ask, press, object, record, notes, hint, rest, help"
-  )
-
-  reply = say(edit game, "o 2 b")
-  expect reply.contains("Upheld.") and reply.contains("5 sources against her")
-  expect reply.contains("[33 minutes")
-}
-
-test "undo reaches past lines that took no time, and the court forgets the answer" {
-  var game = open_at(lady_day)
-  expect say(edit game, "a 3").contains("5 sources against her") and game.hearing.minutes_left == 39
-
-  undone = say(edit game, "record, hint, honk, a 3, a 99, UNDO")
-  expect undone.contains("The question about statement 3 is taken back.")
-  expect undone.contains("Count 1: 6 sources against her") and undone.contains("[40 minutes")
-  expect say(edit game, "notes").starts_with("You have asked nothing yet.")
-
-  reply = say(edit game, "o 3 h")
-  expect reply.contains("Overruled. Nobody has asked Mr Tuck") and reply.contains("[35 minutes")
-}
-
-test "there is one undo in each hearing" {
-  var game = open_at(lady_day)
-  expect say(edit game, "a 3, a 4, undo").contains("5 sources against her")
-  expect game.hearing.minutes_left == 39
-  game.expect_no_undo("You have had your undo")
-
-  expect say(edit game, "a 4").contains("4 sources against her") and game.hearing.minutes_left == 38
-  game.expect_no_undo("You have had your undo")
-
-  expect say(edit game, "again, a 5, undo").contains("[40 minutes")
-  expect say(edit game, "next, a 1, undo").contains("[35 minutes")
-}
-
-test "a next that's refused gives no fresh undo" {
-  var game = open_at(each(lady_day, christmas))
-  _ = say(edit game, "a 1, undo, a 1, next")
-  game.expect_no_undo("You have had your undo")
-}
-
-test "a move in an earlier hearing can't be taken back" {
-  var game = open_at(lady_day)
-  _ = say(edit game, "a 3, {each("again", "next trial")}")
-  game.expect_no_undo("You have made no move yet.")
-}
-
-test "an undo that's refused or not understood is still there to use" {
-  var game = open_at(lady_day)
-  game.expect_no_undo("You have made no move yet.")
-  expect game.hearing.minutes_left == 40
-
-  _ = say(edit game, "a 5")
-  for line in ["undo 5", "undo statement"] {
-    reply = say(edit game, line)
-    expect reply.starts_with("The magistrate does not follow you.")
-      and reply.contains("[39 minutes")
-  }
-
-  expect say(edit game, "undo").contains("[40 minutes")
-}
-
-test "a call isn't taken back, but a question after it is" {
-  var game = open_at(midsummer)
-  _ = say(edit game, "a 2, call wilf")
-  game.expect_no_undo("Your last move was a call.")
-  expect game.hearing.minutes_left == 31 and say(edit game, "record").contains("12. Wilf Tuck")
-  expect say(edit game, "notes").contains(unwrapped(game.hearing.testimony[1].answer))
-
-  asked = say(edit game, "a 11")
-  expect asked.contains("Count 2: 5 sources against her, 1 for her.")
-  expect asked.contains("[30 minutes")
-
-  undone = say(edit game, "undo")
-  expect undone.contains(
-    "Count 2: 5 sources against her, 2 for her. She would be convicted. The Beadle is yet to speak."
-  )
-  expect undone.contains("[31 minutes") and not undone.contains("Count 1")
-}
-
-test "taking back the one question too many saves Christmas" {
-  var game = open_at(christmas)
-  _ = say(edit game, "a 1, a 2, a 3, p 1, call jem, a 15, p 15, o 1 b, a 6, a 7, a 10, o 6 h")
-  expect say(edit game, "call fenn, a 13, call annie, a 8, p 8").contains("cotton wool")
-  expect game.hearing.minutes_left == 4 and not say(edit game, "hint").contains("You can rest")
-
-  undone = say(edit game, "undo")
-  expect undone.contains("The further question about statement 8 is taken back.")
-  expect undone.contains("[5 minutes")
-
-  notes = say(edit game, "notes")
-  expect notes.contains(unwrapped(game.hearing.testimony[7].answer))
-  expect not notes.contains("cotton wool") and say(edit game, "hint").contains("You can rest")
-
-  reply = say(edit game, "rest")
-  expect reply.contains("On the Beadle's objection, I have struck out statement 14 (guesswork).")
-  expect reply.contains("NOT GUILTY")
-}
-
-test "nothing is taken back once the hearing is over" {
-  var game = open_at(lady_day)
-  expect say(edit game, "o 1 h,".repeat(7) + "o 1 h").contains("I find the goose GUILTY")
-  game.expect_no_undo("Judgment has been given, and the court is at tea. [The court has risen]")
-
-  _ = say(edit game, "again, a 3, rest")
-  game.expect_no_undo("Judgment has been given, and the court is at tea. [The court has risen]")
-}
-
-test "undo brings back no statement that was struck or toppled, and is kept for later" {
-  var game = open_at(lady_day)
-  expect say(edit game, "a 2, p 2, o 2 b").contains("Upheld.")
-  game.expect_no_undo("what has left the record never comes back")
-
-  expect say(edit game, "a 3").contains("Down goes statement 3")
-  game.expect_no_undo("what has left the record never comes back")
-
-  expect say(edit game, "a 5, undo").contains("The question about statement 5 is taken back.")
-}
-
-// A plain model of undo, which goes by the lines that were typed, and never undoes anything.
-type Diary {
-  position: Size,
-  lines: List<Text> = [],  // Those that took time or ended the hearing, and weren't taken back.
-  is_spent: Bool = false,
-}
-
-fn replayed(position: Size, lines: [Text]) -> Session {
-  var game = open_at(position)
-  for line in lines { _ = enter(edit game, line) }
-  game
-}
-
-fn Session.statements_out(self) -> Size {
-  invented.surviving_origins(@hearing).count(origin => origin is none)
-}
-
-fn Diary.can_undo(self) -> Bool {
-  last = @lines.last() else return false
-  now = replayed(@position, @lines)
-  earlier = replayed(@position, @lines[..@lines.size - 1])
-  not @is_spent
-    and now.phase == :sitting
-    and command.parse(last) is not :move(:call(_))
-    and now.statements_out() == earlier.statements_out()
-}
-
-// Each step may be followed by an undo.
-type Turns = List<(Step, Bool)> where it.size <= 16
-
-test "every reply is what it would have been without the move that was taken back" (
-  first: u8,
-  turns: Turns,
-) {
-  var diary = Diary { position: Int(first) % docket.trials.size }
-  var game = open_at(diary.position)
-  for (step, regrets) in turns {
-    for line in step.lines() + if regrets { ["undo"] } else { [] } {
-      order: Command? = command.parse(line) catch _ { none }
-      out = enter(edit game, line)
-
-      if order == :undo {
-        can_undo = diary.can_undo()
-        expect text_of(out).contains("is taken back.") == can_undo
-        if can_undo {
-          _ = diary.lines.pop()
-          diary.is_spent = true
-        }
-      } else {
-        before = replayed(diary.position, diary.lines)
-        var plain = copy before
-        if order == :hint and diary.is_spent { plain.undo = :spent }
-        expect out.lines == enter(edit plain, line).lines
-
-        if order == :again or plain.position != before.position {
-          diary = Diary { position: plain.position }
-        } else if plain.hearing.minutes_left < before.hearing.minutes_left
-            or plain.phase != before.phase {
-          diary.lines.push(line)
-        }
-      }
-
-      expect game.hearing == replayed(diary.position, diary.lines).hearing
-    }
-  }
-}
-
 // Does as the hints say, expecting each to be a move with no warning. Returns the last reply.
 fn Session.follow_the_hints(edit self) -> Text {
   var reply = ""
@@ -468,7 +227,7 @@ test "she says to start over if the slip is too far back, or undo would be refus
   advice = say(edit game, "{lines}, hint")
   expect advice.contains("start over") and not advice.contains("undo")
   if position == michaelmas {
-    game.expect_no_undo("what has left the record never comes back")
+    expect_no_undo(edit game, "what has left the record never comes back")
   }
 }
 
@@ -509,8 +268,8 @@ test "after any slip, she says to undo exactly when only that saves her plan" {
   game.expect_sound_hints()
 }
 
-// Before each step, some hints may be followed.
-type Detours = List<(Streak, Step)> where it.size <= 6
+// Before each input, some hints may be followed.
+type Detours = List<(Streak, Input)> where it.size <= 6
 type Streak = Int where 0 <= it <= 8
 
 test "whatever is typed, a hint that doesn't say to start over leads to her acquittal" (
@@ -518,14 +277,14 @@ test "whatever is typed, a hint that doesn't say to start over leads to her acqu
   detours: Detours,
 ) {
   var game = open_at(Int(first) % docket.trials.size)
-  for (streak, step) in detours {
+  for (streak, input) in detours {
     for _ in 0..streak {
       if game.phase == :sitting and plan_wins(game.hearing) {
         _ = say(edit game, game.hinted_line())
       }
     }
 
-    for line in step.lines() { _ = enter(edit game, line) }
+    for line in input.lines() { _ = enter(edit game, line) }
     if game.phase == :sitting { game.expect_sound_hints() }
   }
 }
@@ -545,11 +304,6 @@ test "next is refused in the middle of a hearing, and next trial leaves it" {
   expect say(edit game, "record").contains("2. [STRUCK as blind]")
   opening = say(edit game, "next trial")
   expect opening.starts_with("MIDSUMMER") and opening.contains("[35 minutes")
-}
-
-test "undo reaches past a next that was refused" {
-  var game = open_at(lady_day)
-  expect say(edit game, "a 3, next, undo").contains("[40 minutes") and game.position == lady_day
 }
 
 test "next goes on if none of my minutes are used, or judgment has been given" {
