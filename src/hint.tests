@@ -1,8 +1,106 @@
+import ./beadle { beadle_says }
 import ./docket
-import ./helpers { hearing_after, lady_day, michaelmas, midsummer, plan_wins }
+import ./helpers { christmas, hearing_after, lady_day, michaelmas, midsummer }
+import ./inputs { Input }
 import ./invented { Sketch, Visitor }
 import ./record { Ground }
+import ./session { Session, enter, open_at, say }
 import ./trial { Trial }
+import ./undo { expect_no_undo }
+
+fn is_cleared_by_resting(take hearing: Hearing) -> Bool {
+  _ = hearing.hear_the_beadle()
+  hearing.clears_the_goose()
+}
+
+// Goes once through these moves of the script, until resting would clear her or tea comes.
+fn wins_in_this_order(take hearing: Hearing, plan: [Move]) -> Bool {
+  for planned in plan {
+    if hearing.minutes_left == 0 or is_cleared_by_resting(hearing) { break }
+
+    // Only Jem Dray is both called and questioned by a script, and he may have another number now.
+    is_jem = planned.target() == hearing.trial.testimony.size
+    _ = hearing.play(match (planned, hearing.find_called(:carrier)) {
+      (:ask(_), some(at)) if is_jem => :ask(at)
+      (:press(_), some(at)) if is_jem => :press(at)
+      _ if is_jem => continue
+      else => planned
+    })
+  }
+
+  is_cleared_by_resting(hearing)
+}
+
+// A plain model of whether Marjorie's plan wins, which calls nothing in hint.stet.
+fn plan_wins(hearing: Hearing) -> Bool {
+  usual = hearing.trial.defense
+  wins_in_this_order(hearing, usual)
+    or usual.any(last => wins_in_this_order(hearing, usual.filter(move => move != last) + [last]))
+}
+
+// The line that Marjorie's hint asks for. She doesn't name a ground, so this tries each on a copy.
+fn hinted_line(game: Session) -> Text {
+  var scratch = copy game
+  advice = say(edit scratch, "hint")
+  expect not advice.contains("start over")
+  if advice.contains("You can rest") { return "rest" }
+  if advice.cut_text("to call ").1 is some(name) { return "call {name.cut('.').0}" }
+
+  tail = advice.cut_text("statement ").1 else panic("the hint names no statement")
+  number = tail.split_in(ascii_set(" .,")).first() else panic("the hint has no number")
+  if advice.contains("stares") { return "ask {number}" }
+  if advice.contains("lowers her neck") { return "press {number}" }
+  for ground in Ground.all {
+    scratch = copy game
+    line = "object {number} {ground.name}"
+    ruling = say(edit scratch, line).cut_text("The hearing is over.").0
+    if ruling.contains("Upheld.") { return line }
+  }
+
+  panic("no ground applies")
+}
+
+// Does as the hints say, expecting each to be a move with no warning. Returns the last reply.
+fn follow_the_hints(edit game: Session) -> Text {
+  var reply = ""
+  while game.phase == :sitting {
+    expect not say(edit game, "hint").contains("undo")
+    reply = say(edit game, hinted_line(game))
+  }
+
+  reply
+}
+
+// Expects the hint to say to type undo, and to suggest nothing else.
+fn expect_hint_to_undo(edit game: Session) {
+  advice = say(edit game, "hint").cut('[').0
+  expect advice.contains("type undo") and not advice.bytes.any(byte => byte.is_digit())
+  for word in ["statement", "call", "rest", "again", "start over"] {
+    expect not advice.contains(word)
+  }
+}
+
+// Expects the hint that a plain model gives. Unless that says to start over, obeying it has to win.
+fn expect_sound_hints(so_far: Session) {
+  var game = copy so_far, undone = copy so_far
+  can_undo = say(edit undone, "undo").contains("is taken back.")
+  if not plan_wins(so_far.hearing) {
+    if not (can_undo and plan_wins(undone.hearing)) {
+      advice = say(edit game, "hint")
+      expect advice.contains("start over") and not advice.contains("undo")
+      return
+    }
+
+    expect_hint_to_undo(edit game)
+    _ = say(edit game, "undo")
+  }
+
+  expect follow_the_hints(edit game).contains("NOT GUILTY")
+}
+
+// Before each input, some hints may be followed.
+type Detours = List<(Streak, Input)> where it.size <= 6
+type Streak = Int where 0 <= it <= 8
 
 test "following the goose wins every trial" {
   var hearing = Hearing(docket.trials[each(0..docket.trials.size)])
@@ -106,5 +204,101 @@ test "while the usual order wins, she keeps to it" {
   for move in copy hearing.trial.defense {
     expect consult(hearing, :spent) == gesture(hearing, move)
     _ = hearing.play(move)
+  }
+}
+
+// In a whole game.
+
+test "the hints win Christmas, and the same moves lose with one question too many" {
+  var game = open_at(christmas), lines = List<Text>(), won = ""
+  while game.phase == :sitting {
+    line = hinted_line(game)
+    won = say(edit game, line)
+    lines.push(line)
+  }
+
+  expect lines.pop() == "rest" and lines.has("call Fenn")
+  expect won.contains("NOT GUILTY") and won.contains("get down from the table")
+  expect not won.contains("could not see")
+
+  at = each(0..=lines.size)
+  remedy = if at == lines.size { "type undo" } else { "start over" }
+  lines.insert(at, "ask 8, press 8")
+  _ = say(edit game, "again, {lines.join(",")}")
+  expect game.phase == :sitting and say(edit game, "hint").contains(remedy)
+
+  lost = say(edit game, "rest")
+  expect beadle_says(lost)
+    .has("Objection! Statement 16 is the word of a witness who could not see.")
+  expect lost.contains("Dr Fenn was looking from the surgery window, and Miss Larch has told us")
+  expect lost.contains(
+    "On the Beadle's objection, I have struck out statements 14 (guesswork) and 16 (blind)."
+  )
+  expect lost.contains("GUILTY on 1 of the 3 counts. She will return the sixpence")
+}
+
+test "after two wasted objections, she wins by keeping one of hers for last" {
+  (position, lines) = each((christmas, "o 4 h, o 4 h"), (midsummer, "o 1 h, o 1 h"))
+  var game = open_at(position)
+  expect say(edit game, lines).contains("[25 minutes")
+  expect follow_the_hints(edit game).contains("NOT GUILTY")
+}
+
+test "she says to undo a slip that has spoiled her plan, and then wins" {
+  (lines, minutes) = each(("a 8, p 8", 33), ("o 4 h, o 4 h, a 4", 24))
+  var game = open_at(christmas)
+  expect say(edit game, lines).contains("[{minutes} minutes")
+  expect_hint_to_undo(edit game)
+  expect say(edit game, "undo").contains("[{minutes + 1} minutes")
+  expect follow_the_hints(edit game).contains("NOT GUILTY")
+}
+
+test "she says to start over if the slip is too far back, or undo would be refused" {
+  (position, lines) = each(
+    (christmas, "a 8, p 8, a 1"),
+    (christmas, "a 4, undo, a 8, p 8"),
+    (michaelmas, "a 1, a 2, o 1 h"),
+  )
+  var game = open_at(position)
+  advice = say(edit game, "{lines}, hint")
+  expect advice.contains("start over") and not advice.contains("undo")
+  if position == michaelmas {
+    expect_no_undo(edit game, "what has left the record never comes back")
+  }
+}
+
+test "she doesn't spend the undo on a slip that her plan can afford" {
+  var game = open_at(lady_day)
+  advice = say(edit game, "o 1 h, hint")
+  expect advice.contains("statement 2") and not advice.contains("undo")
+}
+
+test "after any slip, she says to undo exactly when only that saves her plan" {
+  var game = open_at(each(0..docket.trials.size))
+
+  // The slip is made at once, or when time is short, or when the undo is spent.
+  _ = say(edit game, each("", "o 1 s, o 1 s", "a 1, undo"))
+  number = each(1..=game.hearing.record.entries.size)
+  _ = say(
+    edit game,
+    each("a {number}", "a {number}, p {number}", "o {number} h", "a {number}, o {number} h"),
+  )
+  expect_sound_hints(game)
+}
+
+test "whatever is typed, a hint that doesn't say to start over leads to her acquittal" (
+  first: u8,
+  detours: Detours,
+) {
+  var game = open_at(Int(first) % docket.trials.size)
+  for (streak, input) in detours {
+    for _ in 0..streak {
+      if game.phase == :sitting and plan_wins(game.hearing) {
+        _ = say(edit game, hinted_line(game))
+      }
+    }
+
+    for line in input.lines() { _ = enter(edit game, line) }
+    if game.phase == :sitting { expect_sound_hints(game) }
   }
 }
