@@ -1,5 +1,5 @@
 import ./hearing { Hearing }
-import ./helpers { hearing_after, lady_day, michaelmas, midsummer }
+import ./helpers { christmas, hearing_after, lady_day, michaelmas, midsummer }
 import ./invented { Knowledge, Sketch, Sketches, Treatment, Visitors }
 import ./record { Ground, Side, Strike }
 import ./session { open_at, say }
@@ -196,6 +196,15 @@ test "at Michaelmas his question topples an alibi whose footing was struck" {
   expect reply.contains("Down goes statement 14, which Posy Tuck built on statement 1.")
   expect reply.contains("2 sources against her, and no source for her. The village has the lead")
   expect reply.contains("GUILTY on 1 of the 3 counts. She will attend matins")
+}
+
+test "at Christmas he has a peppermint after his first strike, and bows after his second" {
+  var game = open_at(christmas)
+  (first, some(second)) = say(edit game, "call nat, rest").cut_text("Statement 15 is stale news.")
+    else panic("Old Nat's statement stands")
+  expect first.contains("Objection! Statement 14 is pure guesswork.")
+  expect first.contains("Strike it out.\" The Beadle permits himself a peppermint.")
+  expect second.contains("Strike it out.\" The Beadle bows to the gallery.")
 }
 
 test "at Lady Day nobody waits, and the Beadle has nothing to ask" {

@@ -65,6 +65,16 @@ test "Tuck isn't enough to call Wilf, and the refusal says what is" {
   expect say(edit game, "call Tuck").contains("Nobody is waiting outside.")
 }
 
+test "a call of somebody who isn't waiting, or of nobody, says who is" {
+  var game = open_at(christmas)
+  fenn = say(edit game, "call Dr. Fenn?")
+  expect fenn.contains("The clerk enters statement 15") and fenn.contains("[32 minutes")
+
+  names = "Waiting outside: Jem, Nat and Annie. [32 minutes"
+  expect say(edit game, "call Mrs Pell").starts_with("You cannot call anyone by that name. {names}")
+  expect say(edit game, "call").starts_with("Call whom? {names}")
+}
+
 test "what I'm heard to say in calling a witness can be typed, with the same effect" {
   position = each(midsummer, christmas)
   waiting = docket.trials[position].waiting

@@ -148,6 +148,18 @@ test "an objection's ground may come first, and alone it gets asked for its numb
   expect ruling.contains("Upheld.") and ruling.contains("[34 minutes")
 }
 
+test "an objection with a stray word, or with nothing, is asked for its ground" {
+  var game = open_at(lady_day)
+  _ = say(edit game, "a 3")
+  for line in ["object 3 hearsay please", "object"] {
+    reply = say(edit game, line)
+    expect reply.starts_with("On which ground") and reply.contains("[39 minutes")
+  }
+
+  opening = say(edit game, "I next trial!")
+  expect opening.starts_with("MIDSUMMER") and opening.contains("[35 minutes")
+}
+
 test "a question may end in a question mark, but what can't be undone may not" {
   var game = open_at(lady_day)
   expect say(edit game, "ask 3?").contains("[39 minutes")

@@ -2,6 +2,7 @@ import ./helpers { hearing_after, lady_day, michaelmas, midsummer, text_of }
 import ./invented { Knowledge, Sketches, Visitors }
 import ./judgment
 import ./record { Side }
+import ./session { open_at, say }
 import ./trial { Trial }
 
 // What's told of `move` in the Lady Day trial, after the earlier moves.
@@ -66,6 +67,21 @@ test "a refusal says why" {
     == "Statement 5 is already out of the record."
 }
 
+test "a struck witness's answers are read back, and a toppled statement can't be objected to" {
+  var game = open_at(lady_day)
+  expect say(edit game, "a 2, p 2, o 2 b").contains("[33 minutes")
+
+  read_back = say(edit game, "p 2")
+  expect read_back.contains("2. Mrs Pell: \"I saw it for myself.")
+  expect read_back.contains("When pressed: \"At the post office window,")
+  expect read_back.contains("[33 minutes")
+
+  toppled = say(edit game, "a 3")
+  expect toppled.contains("Down goes statement 3") and toppled.contains("[32 minutes")
+  expect say(edit game, "o 3 h")
+    .starts_with("Statement 3 is already out of the record. [32 minutes")
+}
+
 test "a call enters the statement and moves the tally, without saying how the witness knows" {
   var out = Page(), again = Page(), hearing = hearing_after(midsummer, [])
   play(edit out, edit hearing, :call(:brother))
@@ -106,6 +122,16 @@ test "a ruling names the other witness or statement that it turns on" {
   expect text_of(out).contains(
     "Miss Larch was looking from the footbridge, and Old Nat has told us that it was buried in mist."
   )
+}
+
+test "five strikes get five different reactions" {
+  var game = open_at(lady_day)
+  expect say(edit game, "a 5, o 5 g").contains("Marjorie honks, once, and is cautioned.")
+  expect say(edit game, "a 6, o 6 h").contains("The Beadle breaks his pencil.")
+  expect say(edit game, "a 4, o 4 h").contains("There is a murmur in the gallery.")
+  expect say(edit game, "a 3, o 3 h").contains("Marjorie eats the page in question")
+  expect say(edit game, "a 2, p 2, o 2 b").contains("tucks in his ankles.")
+  expect game.hearing.minutes_left == 9
 }
 
 test "in any trial, what's told of a move is what it did to the record" (

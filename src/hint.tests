@@ -244,6 +244,18 @@ test "after two wasted objections, she wins by keeping one of hers for last" {
   expect follow_the_hints(edit game).contains("NOT GUILTY")
 }
 
+test "if either objection could be kept for last, she keeps back the later one" {
+  var game = open_at(christmas)
+  _ = say(edit game, "o 4 h, o 4 h, a 1, a 2, a 3, p 1, call jem, a 15, p 15")
+  expect game.hearing.minutes_left == 16
+  expect say(edit game, "hint").starts_with(
+    "Marjorie hisses at Mr Bannock. You have heard enough to be rid of statement 1, if you can name the ground. ["
+  )
+
+  expect say(edit game, "o 1 b, a 6, a 7, a 10").contains("[8 minutes")
+  expect say(edit game, "hint").contains("She would like you to call Fenn. [")
+}
+
 test "she says to undo a slip that has spoiled her plan, and then wins" {
   (lines, minutes) = each(("a 8, p 8", 33), ("o 4 h, o 4 h, a 4", 24))
   var game = open_at(christmas)
@@ -265,6 +277,16 @@ test "she says to start over if the slip is too far back, or undo would be refus
   if position == michaelmas {
     expect_no_undo(edit game, "what has left the record never comes back")
   }
+}
+
+test "with no move of a spoiled plan left, she puts her head under her wing" {
+  var game = open_at(christmas)
+  _ = say(edit game, "a 8, p 8, a 1, a 2, a 3, p 1, call jem, a 15, p 15, o 1 b, a 6, a 7, a 10")
+  expect say(edit game, "o 6 h, call fenn, a 13, call annie").contains("[4 minutes")
+
+  advice = say(edit game, "hint")
+  expect advice.starts_with("Marjorie puts her head under her wing.")
+  expect advice.contains("start over") and not advice.contains("undo")
 }
 
 test "she doesn't spend the undo on a slip that her plan can afford" {

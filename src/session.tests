@@ -122,6 +122,20 @@ test "the epilogue is told only once she's cleared of every count" {
   expect shown.contains("It could have been won.") == not is_complete
 }
 
+test "after the judgment there's no hint, but I can still read, and go on" {
+  var game = open_at(midsummer)
+  expect say(edit game, "a 2, rest, hint")
+    .starts_with("Judgment has been given, and the court is at tea.")
+  expect say(edit game, "help").starts_with("You speak for the goose.")
+
+  notes = say(edit game, "notes")
+  expect notes.starts_with("2. Colonel Bragg: \"{unwrapped(game.hearing.testimony[1].answer)}")
+  expect notes.contains("11. Posy Tuck: \"{unwrapped(game.hearing.testimony[10].answer)}")
+
+  opening = say(edit game, "next")
+  expect opening.starts_with("MICHAELMAS") and opening.contains("[35 minutes")
+}
+
 // Going on to the next trial.
 
 test "next goes on if none of my minutes are used, or judgment has been given" {
