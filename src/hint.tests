@@ -3,39 +3,53 @@ import ./docket
 import ./helpers { christmas, hearing_after, lady_day, michaelmas, midsummer }
 import ./inputs { Input }
 import ./invented { Sketch, Visitor }
-import ./record { Ground }
+import ./record { Ground, Statement }
 import ./session { Session, enter, open_at, say }
 import ./trial { Trial }
 import ./undo { expect_no_undo }
 
-fn is_cleared_by_resting(take hearing: Hearing) -> Bool {
-  _ = hearing.hear_the_beadle()
-  hearing.clears_the_goose()
+// A plain model of whether Marjorie's plan wins. It and its helpers call nothing in hint.stet.
+fn plan_wins(hearing: Hearing) -> Bool {
+  usual = hearing.trial.defense
+  scripted = statements_as_scripted(hearing.trial)
+  wins_in_this_order(hearing, usual, scripted)
+    or usual.any(
+      last => wins_in_this_order(hearing, usual.filter(move => move != last) + [last], scripted)
+    )
+}
+
+// The statements that the plan's numbers stand for, which are those that its own calls would enter.
+fn statements_as_scripted(trial: Trial) -> List<Statement> {
+  var hearing = Hearing(Trial { ..trial, minutes: 1000 })
+  for move in trial.defense { _ = hearing.play(move) }
+  hearing.record.entries.map(entry => entry.statement)
 }
 
 // Goes once through these moves of the script, until resting would clear her or tea comes.
-fn wins_in_this_order(take hearing: Hearing, plan: [Move]) -> Bool {
+fn wins_in_this_order(take hearing: Hearing, plan: [Move], scripted: [Statement]) -> Bool {
   for planned in plan {
     if hearing.minutes_left == 0 or is_cleared_by_resting(hearing) { break }
 
-    // Only Jem Dray is both called and questioned by a script, and he may have another number now.
-    is_jem = planned.target() == hearing.trial.testimony.size
-    _ = hearing.play(match (planned, hearing.find_called(:carrier)) {
-      (:ask(_), some(at)) if is_jem => :ask(at)
-      (:press(_), some(at)) if is_jem => :press(at)
-      _ if is_jem => continue
-      else => planned
+    _ = hearing.play(match planned {
+      :ask(number) => :ask(find_entered(hearing, scripted[number]) else continue)
+      :press(number) => :press(find_entered(hearing, scripted[number]) else continue)
+      :object(number, ground) =>
+        :object(find_entered(hearing, scripted[number]) else continue, ground)
+      :call(_) => planned
     })
   }
 
   is_cleared_by_resting(hearing)
 }
 
-// A plain model of whether Marjorie's plan wins, which calls nothing in hint.stet.
-fn plan_wins(hearing: Hearing) -> Bool {
-  usual = hearing.trial.defense
-  wins_in_this_order(hearing, usual)
-    or usual.any(last => wins_in_this_order(hearing, usual.filter(move => move != last) + [last]))
+// A called witness's statement may have another number than in the script, or none yet.
+fn find_entered(hearing: Hearing, statement: Statement) -> Size? {
+  hearing.record.entries.find_where(entry => entry.statement == statement)
+}
+
+fn is_cleared_by_resting(take hearing: Hearing) -> Bool {
+  _ = hearing.hear_the_beadle()
+  hearing.clears_the_goose()
 }
 
 // The line that Marjorie's hint asks for. She doesn't name a ground, so this tries each on a copy.
@@ -150,6 +164,21 @@ test "she goes by the number that a called witness really has" {
   expect suggestion(hearing) == :call(:baker) and hearing.play(:call(:baker)) == :answered
   expect suggestion(hearing) == :ask(1) and hearing.play(:ask(1)) == :answered
   expect suggestion(hearing) == :object(1, :guesswork)
+}
+
+test "she and the model follow a plan whose first call isn't the one that it questions" {
+  var trial = docket.trials[christmas]
+  first_called = trial.testimony.size
+  trial.defense.retain(move => move != :call(:doctor))
+  trial.defense.insert(0, :call(:doctor))
+  for edit move in trial.defense {
+    if move == :ask(first_called) { move = :ask(first_called + 1) }
+    if move == :press(first_called) { move = :press(first_called + 1) }
+  }
+
+  var hearing = Hearing(trial)
+  if each(true, false) { _ = hearing.play(:call(:carrier)) }
+  expect plan_wins(hearing) and not consult(hearing, :spent).contains("start over")
 }
 
 // Each detour may call somebody. Then it asks about a statement, and may press it and try a ground.
