@@ -1,15 +1,76 @@
-// The goose has a view on how her defense should be run, but no words for it.
+// The goose has a view on how her defense should be run, but no words for it. Her plan is the
+// trial's scripted defense.
 import ./hearing { Hearing, after_the_beadle }
 import ./trial { Move }
 import ./undo { Undo }
 
-// The first move of the scripted defense that's still open to the advocate. The move at position
-// `kept` in the script, if one is given, is kept for last.
-fn suggestion(hearing: Hearing, kept: Size? = none) -> Move? {
-  var plan = copy hearing.trial.defense
-  if kept is some(at) { plan.push(plan.remove(at)) }
-  moves = plan.filter_map(move => renumbered(hearing, move))
-  moves.first_where(move => hearing.refusal(move) is none)
+pub type Advice =
+  | rest
+  | play(Move)
+  | undo
+  | start_over(Move?)  // She still points to her plan's next move, if it has one left.
+
+pub fn consult(hearing: Hearing, undo: Undo) -> Advice {
+  require not hearing.has_beadle_spoken
+  claim (result == :rest) == after_the_beadle(hearing).clears_the_goose()
+  claim if result == :undo { undo.is_allowed(hearing) }
+
+  if way_to_win(hearing) is some(advice) { return advice }
+  if wins_after_undo(hearing, undo) { return :undo }
+  :start_over(next_move(hearing, hearing.trial.defense))
+}
+
+// What to do next if her plan wins from here, and none if it doesn't.
+fn way_to_win(hearing: Hearing) -> Advice? {
+  if would_be_cleared(hearing) { return :rest }
+
+  usual = hearing.trial.defense
+  if winning_move(hearing, usual) is some(move) { return :play(move) }
+
+  // A move that's begun before tea is heard in full, so it may help to end on another one.
+  for kept in reverse 0..usual.size - 1 {
+    if winning_move(hearing, keeping_for_last(usual, kept)) is some(move) { return :play(move) }
+  }
+
+  none
+}
+
+// True if `undo` would be granted, and her plan would win after it.
+fn wins_after_undo(take hearing: Hearing, take undo: Undo) -> Bool {
+  _ = undo.take_back(edit hearing) catch _ { return false }
+  way_to_win(hearing) is not none
+}
+
+// True if she would be cleared after the Beadle's turn, were the hearing to end now.
+fn would_be_cleared(take hearing: Hearing) -> Bool {
+  _ = hearing.hear_the_beadle()
+  hearing.clears_the_goose()
+}
+
+fn keeping_for_last(plan: [Move], kept: Size) -> List<Move> {
+  var order = copy plan
+  order.push(order.remove(kept))
+  order
+}
+
+// The next move of her plan in this order, if following that order clears her in time.
+fn winning_move(hearing: Hearing, order: [Move]) -> Move? {
+  var rehearsal = copy hearing
+  while not would_be_cleared(copy rehearsal) {
+    if rehearsal.minutes_left == 0 { return none }
+    _ = rehearsal.play(try next_move(rehearsal, order))
+  }
+
+  next_move(hearing, order)
+}
+
+// The first move of her plan, in this order, that's still open to the advocate.
+fn next_move(hearing: Hearing, order: [Move]) -> Move? {
+  for planned in order {
+    if renumbered(hearing, planned) is some(move) and hearing.refusal(move) is none { return move }
+  }
+
+  none
 }
 
 fn renumbered(hearing: Hearing, move: Move) -> Move? {
@@ -32,58 +93,17 @@ fn position_now(hearing: Hearing, planned: Size) -> Size? {
   hearing.find_called(witness)
 }
 
-// True if she would be cleared were the hearing to end now.
-fn survives_the_beadle(take hearing: Hearing) -> Bool {
-  _ = hearing.hear_the_beadle()
-  hearing.clears_the_goose()
-}
+pub fn describe(hearing: Hearing, advice: Advice) -> Text {
+  claim result.ends_with("rest your case.") == (advice == :rest)
+  claim result.ends_with("type undo.") == (advice == :undo)
 
-// True if her plan wins in time from here on, with its move at position `kept` made last.
-fn wins_by_keeping(take hearing: Hearing, kept: Size) -> Bool {
-  while not survives_the_beadle(copy hearing) {
-    if hearing.minutes_left == 0 { return false }
-    move = suggestion(hearing, kept) else return false
-    _ = hearing.play(move)
+  match advice {
+    :rest => "Marjorie is already standing by the door. You can rest your case."
+    :play(move) => gesture(hearing, move)
+    :undo => "Marjorie walks backward, pointedly, into the clerk. She would like you to type undo."
+    :start_over(some(move)) => "{gesture(hearing, move)} But her tail droops, for her plan can no longer save her. Find another way, or type again to start over."
+    :start_over(none) => "Marjorie puts her head under her wing. She was counting on a statement that has gone, or soon will. Find another way, or type again to start over."
   }
-
-  true
-}
-
-// The next move in an order of her plan that wins. The order matters, since a move that's begun
-// before tea is heard in full. To keep the last move for last is the usual order, which comes
-// first.
-fn winning_move(hearing: Hearing) -> Move? {
-  for kept in reverse 0..hearing.trial.defense.size {
-    if wins_by_keeping(copy hearing, kept) { return suggestion(hearing, kept) }
-  }
-
-  none
-}
-
-// True if `undo` would be granted, and her plan would win after it.
-fn wins_after_undo(take hearing: Hearing, take undo: Undo) -> Bool {
-  _ = undo.take_back(edit hearing) catch _ { return false }
-  survives_the_beadle(hearing) or winning_move(hearing) is not none
-}
-
-const ready_to_rest = "Marjorie is already standing by the door. You can rest your case."
-
-pub const take_it_back =
-  "Marjorie walks backward, pointedly, into the clerk. She would like you to type undo."
-
-pub fn consult(hearing: Hearing, undo: Undo) -> Text {
-  require not hearing.has_beadle_spoken
-  claim (result == ready_to_rest) == after_the_beadle(hearing).clears_the_goose()
-  claim if result == take_it_back { undo.is_allowed(hearing) }
-
-  if survives_the_beadle(hearing) { return ready_to_rest }
-  if winning_move(hearing) is some(move) { return gesture(hearing, move) }
-  if wins_after_undo(hearing, undo) { return take_it_back }
-
-  move = suggestion(hearing)
-    else return "Marjorie puts her head under her wing. She was counting on a statement that has gone, or soon will. Find another way, or type again to start over."
-
-  "{gesture(hearing, move)} But her tail droops, for her plan can no longer save her. Find another way, or type again to start over."
 }
 
 fn gesture(hearing: Hearing, move: Move) -> Text {

@@ -52,6 +52,8 @@ fn is_cleared_by_resting(take hearing: Hearing) -> Bool {
   hearing.clears_the_goose()
 }
 
+fn hint_without_undo(hearing: Hearing) -> Text { describe(hearing, consult(hearing, :spent)) }
+
 // The line that Marjorie's hint asks for. She doesn't name a ground, so this tries each on a copy.
 fn hinted_line(game: Session) -> Text {
   var scratch = copy game
@@ -118,16 +120,19 @@ type Streak = Int where 0 <= it <= 8
 
 test "following the goose wins every trial" {
   var hearing = Hearing(docket.trials[each(0..docket.trials.size)])
-  while suggestion(hearing) is some(move) { expect hearing.play(move) is :answered | :upheld }
-  expect consult(hearing, :spent).contains("You can rest your case.")
+  while next_move(hearing, hearing.trial.defense) is some(move) {
+    expect hearing.play(move) is :answered | :upheld
+  }
+
+  expect hint_without_undo(hearing).contains("You can rest your case.")
 }
 
 test "she skips what has been done, and doesn't name the ground" {
-  expect consult(hearing_after(lady_day, []), :spent).contains("where statement 2 came from")
-  expect consult(hearing_after(lady_day, [:ask(3), :ask(2), :ask(1)]), :spent)
+  expect hint_without_undo(hearing_after(lady_day, [])).contains("where statement 2 came from")
+  expect hint_without_undo(hearing_after(lady_day, [:ask(3), :ask(2), :ask(1)]))
     .contains("more to be had")
 
-  hint = consult(hearing_after(lady_day, [:ask(3), :ask(2), :ask(1), :press(1)]), :spent)
+  hint = hint_without_undo(hearing_after(lady_day, [:ask(3), :ask(2), :ask(1), :press(1)]))
   expect hint.contains("be rid of statement 2") and not hint.contains("blind")
 }
 
@@ -135,19 +140,19 @@ test "she says so when her alibi has been thrown away" {
   var hearing = Hearing(Trial { ..docket.trials[michaelmas], minutes: 60 })
   moves: List<Move> = [:ask(0), :ask(13), :object(0, :hearsay)]
   for move in moves + hearing.trial.defense { _ = hearing.play(move) }
-  expect consult(hearing, :spent).contains("start over")
+  expect hint_without_undo(hearing).contains("start over")
 }
 
 test "she says so at once, and not only after the court would have risen" {
   hearing = hearing_after(michaelmas, [:ask(0), :ask(13), :object(0, :hearsay)])
-  expect consult(hearing, :spent).contains("start over")
+  expect hint_without_undo(hearing).contains("start over")
 }
 
 test "she doesn't count on a statement that the Beadle will have struck" {
   defense = docket.trials[midsummer].defense
   hearing = hearing_after(midsummer, defense[..defense.size - 1])
   expect hearing.clears_the_goose()
-  expect consult(hearing, :spent)
+  expect hint_without_undo(hearing)
     == "Marjorie goes and honks under the door. She would like you to call Wilf."
 }
 
@@ -161,9 +166,10 @@ test "she goes by the number that a called witness really has" {
   trial.defense = [:call(:baker), :ask(0), :object(0, :guesswork)]
   var hearing = Hearing(trial)
   expect hearing.play(:call(:postmistress)) == :answered
-  expect suggestion(hearing) == :call(:baker) and hearing.play(:call(:baker)) == :answered
-  expect suggestion(hearing) == :ask(1) and hearing.play(:ask(1)) == :answered
-  expect suggestion(hearing) == :object(1, :guesswork)
+  expect next_move(hearing, trial.defense) == :call(:baker)
+    and hearing.play(:call(:baker)) == :answered
+  expect next_move(hearing, trial.defense) == :ask(1) and hearing.play(:ask(1)) == :answered
+  expect next_move(hearing, trial.defense) == :object(1, :guesswork)
 }
 
 test "she and the model follow a plan whose first call isn't the one that it questions" {
@@ -178,7 +184,7 @@ test "she and the model follow a plan whose first call isn't the one that it que
 
   var hearing = Hearing(trial)
   if each(true, false) { _ = hearing.play(:call(:carrier)) }
-  expect plan_wins(hearing) and not consult(hearing, :spent).contains("start over")
+  expect plan_wins(hearing) and not hint_without_undo(hearing).contains("start over")
 }
 
 // Each detour may call somebody. Then it asks about a statement, and may press it and try a ground.
@@ -204,14 +210,14 @@ test "whatever was done before, she warns exactly when doing as she says would l
   will_win = plan_wins(hearing)
   var hints = List<Text>()
   while hearing.minutes_left > 0 {
-    hint = consult(hearing, :spent)
+    hint = hint_without_undo(hearing)
     hints.push(hint)
     var rested = copy hearing
     _ = rested.hear_the_beadle()
     expect hint.contains("You can rest") == rested.clears_the_goose()
     if rested.clears_the_goose() { break }
 
-    move = winning_move(hearing) else suggestion(hearing) else break
+    :play(move) | :start_over(some(move)) = consult(hearing, :spent) else break
     expect hearing.play(move) is :answered | :upheld
   }
 
@@ -225,13 +231,13 @@ test "whatever was done before, she warns exactly when doing as she says would l
 test "however short the time, she warns exactly when no order of her plan wins" {
   trial = docket.trials[each(0..docket.trials.size)]
   hearing = Hearing(Trial { ..trial, minutes: each(1..=trial.minutes) })
-  expect consult(hearing, :spent).contains("start over") == not plan_wins(hearing)
+  expect hint_without_undo(hearing).contains("start over") == not plan_wins(hearing)
 }
 
 test "while the usual order wins, she keeps to it" {
   var hearing = Hearing(docket.trials[each(0..docket.trials.size)])
   for move in copy hearing.trial.defense {
-    expect consult(hearing, :spent) == gesture(hearing, move)
+    expect hint_without_undo(hearing) == gesture(hearing, move)
     _ = hearing.play(move)
   }
 }

@@ -170,9 +170,8 @@ pub fn only_undo_looks_back(game: Session, line: Str) -> ProofOnly<Bool> {
   other.respond(edit other_reply, line)
 
   order: Command? = command.parse(line) catch _ { none }
-  suggests_undo = order == :hint
-    and game.phase == :sitting
-    and hint.consult(game.hearing, game.undo) == hint.take_it_back
+  suggests_undo =
+    order == :hint and game.phase == :sitting and hint.consult(game.hearing, game.undo) == :undo
   proof_only(
     understood(line) == :undo
       or ((reply == other_reply or suggests_undo)
@@ -206,7 +205,7 @@ fn Session.obey(edit self, edit out: Page, order: Command) {
     :record => clerk.write_record(edit out, @hearing)
     :notes => clerk.write_notes(edit out, @hearing)
     :witnesses => clerk.write_witnesses(edit out, @hearing.still_waiting())
-    :hint => out.paragraph(hint.consult(@hearing, @undo))
+    :hint => out.paragraph(hint.describe(@hearing, hint.consult(@hearing, @undo)))
     :again => self = open_trial(edit out, @position)
     :next | :next_trial if @is_last() =>
       out.paragraph("That is all the charges there are. For now.")
