@@ -1,5 +1,6 @@
 import ./helpers { christmas, lady_day, michaelmas, midsummer, text_of, unwrapped }
 import ./inputs { Input }
+import ./record { Ground }
 
 // Every test that plays a game does it with these. The tests of calling, the Beadle, undo, hints,
 // the help and reading a line are each in the file for that subject.
