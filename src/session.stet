@@ -189,8 +189,7 @@ fn Session.obey(edit self, edit out: Page, order: Command) {
       courtroom.play(edit out, edit @hearing, move)
       if @hearing.minutes_left == 0 {
         out.paragraph("The urn is wheeled in. The hearing is over.")
-        @phase = :judged
-        conclude(edit out, edit @hearing)
+        conclude(edit out, edit @hearing, edit @phase)
       }
     }
     :undo => courtroom.take_back(edit out, edit @hearing, edit @undo)
@@ -198,8 +197,7 @@ fn Session.obey(edit self, edit out: Page, order: Command) {
       out.paragraph(
         "You sit down. Marjorie was on the chair, and the court waits while this is resolved."
       )
-      @phase = :judged
-      conclude(edit out, edit @hearing)
+      conclude(edit out, edit @hearing, edit @phase)
     }
     :record => clerk.write_record(edit out, @hearing)
     :notes => clerk.write_notes(edit out, @hearing)
@@ -208,7 +206,7 @@ fn Session.obey(edit self, edit out: Page, order: Command) {
     :again => self = open_trial(edit out, @position)
     :next | :next_trial if @is_last() =>
       out.paragraph("That is all the charges there are. For now.")
-    :next if @phase == :sitting and @hearing.minutes_left < @hearing.trial.minutes => out.paragraph(
+    :next if @has_work_to_lose() => out.paragraph(
       "The court is still sitting. You can rest, and hear the judgment, or type next trial to leave this one unfinished."
     )
     :next | :next_trial => self = open_trial(edit out, @position + 1)
@@ -222,8 +220,15 @@ fn Session.obey(edit self, edit out: Page, order: Command) {
 
 fn Session.is_last(self) -> Bool { @position == docket.trials.size - 1 }
 
-fn conclude(edit out: Page, edit hearing: Hearing) {
-  claim hearing == after_the_beadle(old hearing)
+// True if going on to the next trial would drop a hearing that the advocate has spent minutes on.
+fn Session.has_work_to_lose(self) -> Bool {
+  @phase == :sitting and @hearing.minutes_left < @hearing.trial.minutes
+}
+
+// Ends the hearing, with the Beadle's turn and the judgment. This isn't a method, since a Session
+// that's still sitting at teatime breaks its type's claim, and so can't be passed on whole.
+fn conclude(edit out: Page, edit hearing: Hearing, edit phase: Phase) {
+  claim hearing == after_the_beadle(old hearing) and phase == :judged
 
   // These follow from that, and are what the claims on `respond` need of it.
   claim hearing.trial == old hearing.trial
@@ -235,6 +240,7 @@ fn conclude(edit out: Page, edit hearing: Hearing) {
       and (entry.strike == before.strike or entry.strike?.objector == :beadle)
   }
 
+  phase = :judged
   courtroom.hear_the_beadle(edit out, edit hearing)
   judgment.write(edit out, hearing.record, hearing.trial.counts)
   out.heading("Afterward")
