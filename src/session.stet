@@ -1,4 +1,6 @@
 // The whole game, as a function from the player's lines to pages of output.
+part session_claims
+
 import ./clerk
 import ./command { Command, Mistake }
 import ./courtroom
@@ -46,138 +48,23 @@ fn open_trial(edit out: Page, position: Size) -> Session {
   Session { position, hearing, undo: :no_move_yet, phase: :sitting }
 }
 
-spec fn understood(line: Str) -> Command? {
-  if line.is_blank() { return none }
-  command.parse(line) catch _ { return none }
-}
-
-// True if some of the advocate's minutes are used, and no judgment has been given.
-spec fn Session.is_under_way(self) -> Bool {
-  @phase == :sitting and @hearing.minutes_left < @hearing.trial.minutes
-}
-
-// True of a command that only reads, or that the court can't act on.
-spec fn Session.is_free(self, order: Command) -> Bool {
-  match order {
-    :record | :notes | :witnesses | :hint | :help => true
-    :move(move) => @phase != :sitting or not can_be_heard(@hearing, move)
-    :undo => @phase != :sitting or not @undo.is_allowed(@hearing)
-    :rest => @phase != :sitting
-    :next => @position == docket.trials.size - 1 or @is_under_way()
-    :next_trial => @position == docket.trials.size - 1
-    :again | :quit => false
-  }
-}
-
-spec fn after_move(before: Hearing, move: Move) -> Hearing {
-  var after = before
-  if after.minutes_left > 0 and not after.has_beadle_spoken { _ = after.play(move) }
-  after
-}
-
 pub fn Session.respond(edit self, edit out: Page, line: Str) {
   spec order = understood(line)
   claim if order is none { self == old self }
   claim if order is some(given) and (old self).is_free(given) { self == old self }
-
-  // Every answer and strike in the record was there already, or is the one that this line asks for,
-  // or is the Beadle's work on a statement for the goose, as this line ends the hearing.
-  claim every at, entry in @hearing.record.entries {
-    before = (old @hearing.record.entries).get(at)
-    is_his = old @phase == :sitting and @phase == :judged and entry.statement.side == :defending
-    (entry.basis is none or entry.basis == before?.basis or order == :move(:ask(at)) or is_his)
-      and (entry.particulars is none
-        or entry.particulars == before?.particulars
-        or order == :move(:press(at))
-        or is_his)
-      and (entry.strike is none
-        or entry.strike == before?.strike
-        or (entry.strike is some(strike) and match strike.objector {
-          :advocate => order == :move(:object(at, strike.ground))
-          :beadle => is_his
-        }))
-  }
-
-  // Nobody comes in from outside unless this line calls them.
-  claim every at in @hearing.trial.testimony.size..@hearing.record.entries.size {
-    (order is not some(:again | :next | :next_trial) and at < old @hearing.record.entries.size)
-      or order == :move(:call(@hearing.record.entries[at].statement.witness))
-      or self == old self
-  }
-
-  // The advocate's work is lost only by asking for another hearing, or by `undo`. While a hearing
-  // is under way, `next` alone doesn't ask for another.
-  claim if order is not some(:again | :next_trial)
-      and (order != :next or (old self).is_under_way()) {
-    @position == old @position
-      and (order == :undo or (old @hearing.record).leads_to(@hearing.record))
-  }
-
-  // What has left the record never comes back in that hearing, even by `undo`.
-  claim if order is not some(:again | :next | :next_trial) {
-    every at in 0..old @hearing.record.entries.size {
-      if @hearing.record.survives(at) { (old @hearing.record).survives(at) }
-    }
-  }
-
-  // An `undo` that isn't refused puts back the hearing that was kept, and does nothing else.
-  claim if order == :undo and not (old self).is_free(:undo) {
-    old @undo is :unused(_, before)
-      and self == Session { ..old self, hearing: before, undo: :spent }
-  }
-
-  // Each move that's heard becomes the last move. Only a new hearing renews an `undo` that's spent.
-  claim if order is some(given) and not (old self).is_free(given) {
-    match given {
-      :move(move) if old @undo != :spent => @undo == :unused(move, old @hearing)
-      :again | :next | :next_trial => @undo == :no_move_yet
-      :undo => @undo == :spent
-      else => @undo == old @undo
-    }
-  }
-
-  // A move is made once, and ends the hearing only by using up the time.
-  claim if order is some(:move(move)) and old @phase == :sitting {
-    moved = after_move(old @hearing, move)
-    if moved.minutes_left > 0 {
-      @hearing == moved and @phase == :sitting
-    } else {
-      @hearing == after_the_beadle(moved) and @phase == :judged
-    }
-  }
-
-  // Resting has the record judged as the Beadle leaves it.
-  claim if order == :rest and old @phase == :sitting {
-    @hearing == after_the_beadle(old @hearing) and @phase == :judged
-  }
+  claim answers_and_strikes_are_asked_for(old self, self, order)
+  claim witnesses_enter_only_when_called(old self, self, order)
+  claim work_is_kept(old self, self, order)
+  claim nothing_comes_back(old self, self, order)
+  claim undo_restores_the_hearing(old self, self, order)
+  claim undo_follows_the_last_move(old self, self, order)
+  claim a_move_is_made_once(old self, self, order)
+  claim resting_ends_the_hearing(old self, self, order)
 
   if line.is_blank() { return }
 
   _ = @obey(edit out, command.parse(line)) catch mistake { @write_advice(edit out, mistake) }
   @write_prompt(edit out)
-}
-
-// True if `line` gets the same reply, and leaves the same game, whatever has become of the `undo`.
-// So once a move is taken back, the hearing goes on as if it had never been made. A hint may
-// differ, but only by saying to use the `undo`.
-pub fn only_undo_looks_back(game: Session, line: Str) -> ProofOnly<Bool> {
-  claim result
-
-  var one = copy game, other = Session { ..game, undo: :spent }
-  var reply = Page(), other_reply = Page()
-  one.respond(edit reply, line)
-  other.respond(edit other_reply, line)
-
-  order: Command? = command.parse(line) catch _ { none }
-  suggests_undo =
-    order == :hint and game.phase == :sitting and hint.consult(game.hearing, game.undo) == :undo
-  proof_only(
-    understood(line) == :undo
-      or ((reply == other_reply or suggests_undo)
-        and one.position == other.position
-        and one.hearing == other.hearing
-        and one.phase == other.phase)
-  )
 }
 
 fn Session.obey(edit self, edit out: Page, order: Command) {
