@@ -17,13 +17,7 @@ pub type Command =
   | next_trial
   | quit
 
-pub table Mistake | advice: Str {
-  unknown         | "The magistrate does not follow you. Type help for what you can say."
-  no_number       | "Which statement? Give one number, as in: ask 2"
-  no_target       | "Which statement? Give one number, as in: object 2 hearsay"
-  no_ground       | "On which ground: hearsay, guesswork, blind or stale? As in: object 2 hearsay"
-  no_name         | "Call whom?"
-}
+pub type Mistake = unknown | no_number | no_target | no_ground | no_name
 
 // These are skipped, so that "I object to statement 3 as hearsay!" is understood.
 const fillers: List<Text> = ["i", "to", "as", "on", "about", "statement", "the", "my"]

@@ -1,4 +1,5 @@
 import ./helpers { lady_day }
+import ./refusal { advice_for }
 import ./session { open_at, say }
 
 // The words that are left once "I ... my case" is taken off the ends of a line.
@@ -62,8 +63,8 @@ test "an objection's parts come in any order, and the advice asks for the one th
   )
 
   order = parse(each("{verb} {number} {reason}", "{verb} {reason} {number}")) catch mistake {
-    expect lacking is some(question) and mistake.advice.starts_with(question)
-    expect mistake.advice.ends_with("object 2 hearsay")
+    expect lacking is some(question) and advice_for(mistake).starts_with(question)
+    expect advice_for(mistake).ends_with("object 2 hearsay")
     return
   }
 

@@ -1,8 +1,9 @@
 // Plays a move, an undo or the Beadle's turn, and tells what is said in court and what comes of it.
 import ./clerk
-import ./hearing { Hearing, Refusal }
+import ./hearing { Hearing }
 import ./page { Page }
 import ./record { Counsel, Ground, Record }
+import ./refusal
 import ./trial { Move }
 import ./undo { Denial, Undo }
 import ./verdict
@@ -43,7 +44,7 @@ pub fn play(edit out: Page, edit hearing: Hearing, move: Move) {
   before = copy hearing.record
   outcome = hearing.play(move)
   if outcome is :refused(reason) {
-    write_refusal(edit out, hearing, move, reason)
+    refusal.write(edit out, hearing, reason)
     return
   }
 
@@ -114,26 +115,6 @@ fn write_move(edit out: Page, hearing: Hearing, record: Record, move: Move, coun
 fn speak(edit out: Page, speaker: Str, words: Str) {
   out.gap()
   out.item("  ", "{speaker}: \"{words}\"")
-}
-
-fn subject(move: Move) -> Size {
-  move.target() else panic("this refusal is about a statement")
-}
-
-fn write_refusal(edit out: Page, hearing: Hearing, move: Move, reason: Refusal) {
-  out.paragraph(match reason {
-    :no_such_statement => "The statements are numbered from 1 to {hearing.record.entries.size}."
-    :already_answered => "That has been answered. The clerk reads it back."
-    :not_asked_yet => "First find out how the witness knows: ask {subject(move) + 1}"
-    :not_an_eyewitness =>
-      "Only an eyewitness can be pressed, and this one admits to seeing nothing."
-    :already_out => "Statement {subject(move) + 1} is already out of the record."
-    :not_waiting => "You cannot call anyone by that name."
-    :already_called => "That witness has already been called, and once was felt to be enough."
-  })
-
-  if reason == :already_answered { clerk.write_answers(edit out, hearing, subject(move)) }
-  if move is :call(_) { clerk.write_names(edit out, hearing.still_waiting()) }
 }
 
 // The witness who has just been called has the last statement in the record.

@@ -6,11 +6,24 @@ import ./session { open_at, say }
 import ./trial { Trial }
 
 // What's told of `move` in the Lady Day trial, after the earlier moves.
-fn told(earlier: [Move], move: Move) -> Text {
+pub fn told(earlier: [Move], move: Move) -> Text {
   var out = Page(), hearing = hearing_after(lady_day, earlier)
   play(edit out, edit hearing, move)
   text_of(out)
 }
+
+// All that the court says in these moves, and then reads back.
+fn proceedings(trial: Trial, moves: [Move], with_beadle: Bool = false) -> List<Text> {
+  var out = Page(), hearing = Hearing(trial)
+  for move in moves { play(edit out, edit hearing, move) }
+  clerk.write_record(edit out, hearing)
+  if with_beadle { hear_the_beadle(edit out, edit hearing) }
+  clerk.write_notes(edit out, hearing)
+  judgment.write(edit out, hearing.record, trial.counts)
+  out.lines
+}
+
+fn subject(move: Move) -> Size { move.target() else panic("nobody is called in this test") }
 
 test "uncovering a repeater lowers the tally" {
   text = told([], :ask(2))
@@ -49,37 +62,10 @@ test "an overruled objection says what's missing" {
   expect told([:ask(0), :press(0)], :object(0, :stale)).contains("the very day")
 }
 
-test "a repeated question is read back" {
-  expect told([:ask(4)], :ask(4)).contains("reads it back. 5. Colonel Bragg: \"Didn't see it.")
-}
-
 test "a pressed witness gives their own follow-up" {
   expect told([:ask(0)], :press(0)).starts_with(
     "You: \"Where were you exactly, and when, Mr Bannock?\" Mr Bannock: \"The middle of the green,"
   )
-}
-
-test "a refusal says why" {
-  expect told([], :ask(6)) == "The statements are numbered from 1 to 6."
-  expect told([], :press(1)) == "First find out how the witness knows: ask 2"
-  expect told([:ask(4)], :press(4)).starts_with("Only an eyewitness can be pressed")
-  expect told([:ask(4), :object(4, :guesswork)], :object(4, :hearsay))
-    == "Statement 5 is already out of the record."
-}
-
-test "a struck witness's answers are read back, and a toppled statement can't be objected to" {
-  var game = open_at(lady_day)
-  expect say(edit game, "a 2, p 2, o 2 b").contains("[33 minutes")
-
-  read_back = say(edit game, "p 2")
-  expect read_back.contains("2. Mrs Pell: \"I saw it for myself.")
-  expect read_back.contains("When pressed: \"At the post office window,")
-  expect read_back.contains("[33 minutes")
-
-  toppled = say(edit game, "a 3")
-  expect toppled.contains("Down goes statement 3") and toppled.contains("[32 minutes")
-  expect say(edit game, "o 3 h")
-    .starts_with("Statement 3 is already out of the record. [32 minutes")
 }
 
 test "a call enters the statement and moves the tally, without saying how the witness knows" {
@@ -196,17 +182,6 @@ test "in any trial, what's told of the Beadle's turn is what it did to the recor
       and invented.surviving_origins(hearing)[at] is none
     expect text.count("Down goes statement {at + 1},") == if has_toppled { 1 } else { 0 }
   }
-}
-
-// All that the court says in these moves, and then reads back.
-fn proceedings(trial: Trial, moves: [Move], with_beadle: Bool = false) -> List<Text> {
-  var out = Page(), hearing = Hearing(trial)
-  for move in moves { play(edit out, edit hearing, move) }
-  clerk.write_record(edit out, hearing)
-  if with_beadle { hear_the_beadle(edit out, edit hearing) }
-  clerk.write_notes(edit out, hearing)
-  judgment.write(edit out, hearing.record, trial.counts)
-  out.lines
 }
 
 test "nothing said in court depends on an answer that wasn't asked for" (

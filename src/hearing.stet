@@ -12,13 +12,13 @@ pub const objection_minutes = 5
 
 pub type Outcome = answered | upheld | overruled | refused(Refusal)
 
-// Why a move can't be made at all.
+// Why a move can't be made at all. A number is the position of the statement that it was about.
 pub type Refusal =
   | no_such_statement
-  | already_answered
-  | not_asked_yet
+  | already_answered(Size)
+  | not_asked_yet(Size)
   | not_an_eyewitness
-  | already_out
+  | already_out(Size)
   | not_waiting
   | already_called
 
@@ -106,11 +106,11 @@ pub fn Hearing.refusal(self, move: Move) -> Refusal? {
     :call(witness) if @find_waiting(witness) is none => :not_waiting
     :call(witness) if @find_called(witness) is not none => :already_called
     :ask(at) | :press(at) | :object(at, _) if at >= entries.size => :no_such_statement
-    :ask(at) if entries[at].basis is not none => :already_answered
-    :press(at) if entries[at].basis is none => :not_asked_yet
+    :ask(at) if entries[at].basis is not none => :already_answered(at)
+    :press(at) if entries[at].basis is none => :not_asked_yet(at)
     :press(at) if entries[at].basis != :saw => :not_an_eyewitness
-    :press(at) if entries[at].particulars is not none => :already_answered
-    :object(at, _) if not @record.stands(at) => :already_out
+    :press(at) if entries[at].particulars is not none => :already_answered(at)
+    :object(at, _) if not @record.stands(at) => :already_out(at)
     else => none
   }
 }

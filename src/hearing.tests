@@ -26,11 +26,11 @@ test "a move that can't be made is refused, and takes no time" {
   var hearing = hearing_after(lady_day, moves)
 
   expect hearing.play(:ask(6)) == :refused(:no_such_statement)
-  expect hearing.play(:ask(baker)) == :refused(:already_answered)
-  expect hearing.play(:press(baker)) == :refused(:already_answered)
-  expect hearing.play(:press(postmistress)) == :refused(:not_asked_yet)
+  expect hearing.play(:ask(baker)) == :refused(:already_answered(baker))
+  expect hearing.play(:press(baker)) == :refused(:already_answered(baker))
+  expect hearing.play(:press(postmistress)) == :refused(:not_asked_yet(postmistress))
   expect hearing.play(:press(colonel)) == :refused(:not_an_eyewitness)
-  expect hearing.play(:object(colonel, :guesswork)) == :refused(:already_out)
+  expect hearing.play(:object(colonel, :guesswork)) == :refused(:already_out(colonel))
   expect hearing.minutes_left == 32
 }
 

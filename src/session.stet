@@ -2,7 +2,7 @@
 part session_claims
 
 import ./clerk
-import ./command { Command, Mistake }
+import ./command { Command }
 import ./courtroom
 import ./docket
 import ./hearing { Hearing, after_the_beadle, can_be_heard }
@@ -11,6 +11,7 @@ import ./hint
 import ./judgment
 import ./page { Page }
 import ./prompt
+import ./refusal
 import ./trial { Move }
 import ./undo { Undo }
 
@@ -63,7 +64,10 @@ pub fn Session.respond(edit self, edit out: Page, line: Str) {
 
   if line.is_blank() { return }
 
-  _ = @obey(edit out, command.parse(line)) catch mistake { @write_advice(edit out, mistake) }
+  _ = @obey(edit out, command.parse(line)) catch mistake {
+    refusal.write_mistake(edit out, @hearing, mistake)
+  }
+
   @write_prompt(edit out)
 }
 
@@ -138,11 +142,6 @@ fn conclude(edit out: Page, edit hearing: Hearing, edit phase: Phase) {
       "Marjorie gives you a long look, first with one eye and then with the other. It could have been won."
     }
   )
-}
-
-fn Session.write_advice(self, edit out: Page, mistake: Mistake) {
-  out.paragraph(mistake.advice)
-  if mistake == :no_name { clerk.write_names(edit out, @hearing.still_waiting()) }
 }
 
 fn Session.write_prompt(self, edit out: Page) {
