@@ -17,7 +17,14 @@ pub type Command =
   | next_trial
   | quit
 
-pub type Mistake = unknown | no_number | no_target | no_ground | no_name
+// Why a line isn't a command. One with two numbers, or two grounds, counts as having none.
+pub type Mistake =
+  | unknown
+  | question_without_number
+  | objection_without_number
+  | objection_without_ground
+  | objection_with_stray_word
+  | call_without_name
 
 // These are skipped, so that "I object to statement 3 as hearsay!" is understood.
 const fillers: List<Text> = ["i", "to", "as", "on", "about", "statement", "the", "my"]
@@ -41,13 +48,16 @@ pub fn parse(line: Str) -> Command {
     ["press" | "p", number] if position(number) is some(at) => :move(:press(at))
     ["object" | "objection" | "o", ..] => :move(objection(words[1..]))
     ["call", ..] => :move(:call(named_villager(words[1..].join(" "))))
-    ["ask" | "a" | "press" | "p", ..] => fail Mistake.no_number
+    ["ask" | "a" | "press" | "p", ..] => fail Mistake.question_without_number
     ["record" | "r"] => :record
     ["notes" | "n"] => :notes
     ["witnesses"] => :witnesses
     ["hint" | "goose"] => :hint
-    ["help" | "rules" | "?"] => :help
+    ["help" | "rules"] => :help
+    // A question mark with nothing but fillers asks for help. If it closed the line, it was trimmed
+    // off above. If a filler follows it, as in "? the", it's still here as a word.
     [] if is_question => :help
+    ["?"] => :help
     else => fail Mistake.unknown
   }
 }
@@ -67,9 +77,9 @@ fn final_command(phrase: Str) -> Command? {
 
 // Takes one number and one ground, in either order, and nothing else.
 fn objection(words: [Str]) -> Move {
-  [ground] = words.filter_map(word => named_ground(word)) else fail Mistake.no_ground
-  [at] = words.filter_map(word => position(word)) else fail Mistake.no_target
-  if words.size > 2 { fail Mistake.no_ground }
+  [ground] = words.filter_map(word => named_ground(word)) else fail Mistake.objection_without_ground
+  [at] = words.filter_map(word => position(word)) else fail Mistake.objection_without_number
+  if words.size > 2 { fail Mistake.objection_with_stray_word }
   :object(at, ground)
 }
 
@@ -89,5 +99,5 @@ fn named_villager(name: Str) -> Villager {
   Villager.all.first_where(
     person => person.short_name.equals_no_case_ascii(name)
       or person.title.equals_no_case_ascii(name)
-  ) else fail Mistake.no_name
+  ) else fail Mistake.call_without_name
 }

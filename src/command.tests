@@ -45,11 +45,12 @@ test "every ground can be given by its name or its first letter" {
 
 test "a question needs exactly one statement's number" {
   number = each("", "0", "-1", "two", "1 2", "1.5", "9223372036854775807", "99999999999999999999")
-  expect parse("ask {number}") fails :no_number
+  expect parse("ask {number}") fails :question_without_number
 }
 
 test "an objection needs exactly one ground" {
-  expect parse("object 2 {each("", "rudeness", "hearsay stale", "not hearsay")}") fails :no_ground
+  expect parse("object 2 {each("", "rudeness", "hearsay stale")}") fails :objection_without_ground
+  expect parse("object 2 not hearsay") fails :objection_with_stray_word
 }
 
 test "an objection's parts come in any order, and the advice asks for the one that's lacking" {
@@ -100,7 +101,7 @@ test "everyone can be called by their own title or short name, in capitals or no
 }
 
 test "a call needs exactly one name" {
-  expect parse("call {each("", "nobody", "12", "wil", "wilf posy")}") fails :no_name
+  expect parse("call {each("", "nobody", "12", "wil", "wilf posy")}") fails :call_without_name
 }
 
 test "a closing question mark changes nothing, except that it stops what can't be undone" {
@@ -121,9 +122,13 @@ test "a closing question mark changes nothing, except that it stops what can't b
   }
 }
 
+test "a question mark with nothing but fillers asks for help, whichever comes first" {
+  expect parse(each("the?", "I ?", "? the", "? the?")) == :help
+}
+
 test "a question mark anywhere else isn't punctuation" {
   expect parse(each("ask? 2", "?ask 2", "? rest", "next? trial")) fails :unknown
-  expect parse("ask 1?2") fails :no_number
+  expect parse("ask 1?2") fails :question_without_number
 }
 
 // In a whole game.

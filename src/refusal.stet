@@ -7,11 +7,13 @@ import ./page { Page }
 pub fn write_mistake(edit out: Page, hearing: Hearing, mistake: Mistake) {
   match mistake {
     :unknown => out.paragraph("The magistrate does not follow you. Type help for what you can say.")
-    :no_number => out.paragraph("Which statement? Give one number, as in: ask 2")
-    :no_target => out.paragraph("Which statement? Give one number, as in: object 2 hearsay")
-    :no_ground =>
+    :question_without_number => out.paragraph("Which statement? Give one number, as in: ask 2")
+    :objection_without_number =>
+      out.paragraph("Which statement? Give one number, as in: object 2 hearsay")
+    // A stray word may be meant as part of the ground, as in "not hearsay", so that's asked for.
+    :objection_without_ground | :objection_with_stray_word =>
       out.paragraph("On which ground: hearsay, guesswork, blind or stale? As in: object 2 hearsay")
-    :no_name => write_refused_call(edit out, hearing, "Call whom?")
+    :call_without_name => write_refused_call(edit out, hearing, "Call whom?")
   }
 }
 
