@@ -22,19 +22,22 @@ expect parse("I rest my case.") == :rest
 expect parse("r") == :record
 
 test "each word and its short forms give their own command" {
-  expect parse("{each("ask", "a")} 2") == :move(:ask(1))
-  expect parse("{each("press", "p")} 2") == :move(:press(1))
-  expect parse("{each("object", "objection", "o")} 2 stale") == :move(:object(1, :stale))
-  expect parse(each("record", "r")) == :record
-  expect parse(each("notes", "n")) == :notes
+  for verb in ["ask", "a"] { expect parse("{verb} 2") == :move(:ask(1)) }
+  for verb in ["press", "p"] { expect parse("{verb} 2") == :move(:press(1)) }
+  for verb in ["object", "objection", "o"] {
+    expect parse("{verb} 2 stale") == :move(:object(1, :stale))
+  }
+
+  for line in ["record", "r"] { expect parse(line) == :record }
+  for line in ["notes", "n"] { expect parse(line) == :notes }
   expect parse("witnesses") == :witnesses
-  expect parse(each("hint", "goose")) == :hint
-  expect parse(each("help", "rules", "?", " ? ", "?!")) == :help
-  expect parse(each("rest", "I rest", "rest my case", "Rest the case!")) == :rest
+  for line in ["hint", "goose"] { expect parse(line) == :hint }
+  for line in ["help", "rules", "?", " ? ", "?!"] { expect parse(line) == :help }
+  for line in ["rest", "I rest", "rest my case", "Rest the case!"] { expect parse(line) == :rest }
   expect parse("again") == :again and parse("Next!") == :next
-  expect parse(each("next trial", " Next  trial! ")) == :next_trial
-  expect parse(each("undo", "UNDO", " Undo! ", "I undo")) == :undo
-  expect parse(each("quit", "exit", "I quit")) == :quit
+  for line in ["next trial", " Next  trial! "] { expect parse(line) == :next_trial }
+  for line in ["undo", "UNDO", " Undo! ", "I undo"] { expect parse(line) == :undo }
+  for line in ["quit", "exit", "I quit"] { expect parse(line) == :quit }
 }
 
 test "every ground can be given by its name or its first letter" {
