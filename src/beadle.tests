@@ -18,7 +18,7 @@ const turn_after_wilf: List<Text> = [
 ]
 
 fn turn_after(take hearing: Hearing) -> List<Move> {
-  hearing.hear_the_beadle().map(step => step.move)
+  hearing.hear_the_beadle().map(made => made.move)
 }
 
 fn sketch(side: Side, knowledge: Knowledge, treatment: Treatment = :ignore) -> Sketch {
@@ -35,7 +35,7 @@ fn model_turn(edit hearing: Hearing) -> List<Move> {
     questions: List<Move> = [:ask(at), :press(at)]
     for question in questions {
       stands = invented.surviving_origins(hearing)[at] is not none
-      if stands and hearing.play(question) == :answered { made.push(question) }
+      if stands and hearing.play(question) == :entered { made.push(question) }
     }
   }
 
@@ -107,7 +107,7 @@ test "in any trial, his turn does what the advocate would have done in his place
 ) {
   before = invented.played(sketches, visitors)
   var hearing = copy before, model = copy before
-  moves = hearing.hear_the_beadle().map(step => step.move)
+  moves = hearing.hear_the_beadle().map(made => made.move)
   expect moves == model_turn(edit model)
   expect hearing.minutes_left == before.minutes_left
 

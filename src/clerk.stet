@@ -13,7 +13,9 @@ pub fn write_record(edit out: Page, hearing: Hearing) {
       if entry.statement.count == position { write_entry(edit out, hearing.record, at) }
     }
 
-    out.paragraph(tally(position, verdict.weigh(hearing.record, position), should_warn(hearing)))
+    out.paragraph(
+      tally_line(position, verdict.weigh(hearing.record, position), should_warn(hearing))
+    )
   }
 }
 
@@ -36,15 +38,15 @@ pub fn should_warn(hearing: Hearing) -> Bool {
   false
 }
 
-pub fn tally(count: Size, finding: Finding, with_warning: Bool) -> Text {
+pub fn tally_line(count: Size, finding: Finding, with_warning: Bool) -> Text {
   claim result
-    == standing(count, finding) + if with_warning { " The Beadle is yet to speak." } else { "" }
+    == tally(count, finding) + if with_warning { " The Beadle is yet to speak." } else { "" }
 
-  text = standing(count, finding)
+  text = tally(count, finding)
   if with_warning { text + " The Beadle is yet to speak." } else { text }
 }
 
-pub fn standing(count: Size, finding: Finding) -> Text {
+pub fn tally(count: Size, finding: Finding) -> Text {
   claim if finding.is_proved() { result.ends_with("She would be convicted.") }
   claim if not finding.is_proved() { result.ends_with("She would be cleared.") }
 

@@ -44,7 +44,7 @@ test "the notes keep an answer after its statement is struck" {
 test "the clerk's note gives each way of knowing, and names the right teller" {
   var hearing = hearing_after(michaelmas, [])
   moves: List<Move> = [:ask(1), :ask(2), :ask(3), :ask(4), :ask(6), :ask(7), :press(6)]
-  for move in moves { expect hearing.play(move) == :answered }
+  for move in moves { expect hearing.play(move) == :entered }
 
   expect [1, 2, 3, 4, 6, 7].map(at => source_note(hearing.record, hearing.record.entries[at])) == [
     "had it from Jem Dray, who is not in court",

@@ -79,17 +79,17 @@ pub fn take_back(edit out: Page, edit hearing: Hearing, edit undo: Undo) {
 
 pub fn hear_the_beadle(edit out: Page, edit hearing: Hearing) {
   var before = copy hearing.record
-  steps = hearing.hear_the_beadle()
-  if steps.is_empty() {
+  turn = hearing.hear_the_beadle()
+  if turn.is_empty() {
     speak(edit out, title(:beadle), "I have nothing to ask, ma'am, and nothing to object to.")
     return
   }
 
   out.paragraph("The Beadle rises, and hooks his thumbs in his waistcoat. You may not reply.")
-  for step in steps {
-    write_move(edit out, hearing, step.record, step.move, :beadle)
-    write_consequences(edit out, hearing, before, step.record)
-    before = step.record
+  for made in turn {
+    write_move(edit out, hearing, made.record, made.move, :beadle)
+    write_consequences(edit out, hearing, before, made.record)
+    before = made.record
   }
 
   out.paragraph("The Beadle sits down, by stages.")
@@ -210,8 +210,8 @@ fn write_consequences(edit out: Page, hearing: Hearing, before: Record, after: R
 
   for count in 0..hearing.trial.counts.size {
     finding = verdict.weigh(after, count)
-    if clerk.standing(count, finding) != clerk.standing(count, verdict.weigh(before, count)) {
-      out.paragraph(clerk.tally(count, finding, clerk.should_warn(hearing)))
+    if clerk.tally(count, finding) != clerk.tally(count, verdict.weigh(before, count)) {
+      out.paragraph(clerk.tally_line(count, finding, clerk.should_warn(hearing)))
     }
   }
 }

@@ -148,9 +148,9 @@ test "in any trial, what's told of a move is what it did to the record" (
         side => invented.accounts(before, count, side).size
           != invented.accounts(hearing, count, side).size
       )
-      standing = clerk.standing(count, verdict.weigh(hearing.record, count))
-      expect text.contains(standing) == has_moved
-      expect text.contains("{standing} The Beadle is yet to speak.")
+      tally = clerk.tally(count, verdict.weigh(hearing.record, count))
+      expect text.contains(tally) == has_moved
+      expect text.contains("{tally} The Beadle is yet to speak.")
         == (has_moved and invented.has_a_defender(hearing))
     }
   }

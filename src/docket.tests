@@ -16,7 +16,7 @@ test "doing nothing loses every count" {
 
 test "the scripted defense wins with time to spare, and each of its objections is upheld" {
   var hearing = Hearing(trials[each(0..trials.size)])
-  for move in copy hearing.trial.defense { expect hearing.play(move) is :answered | :upheld }
+  for move in copy hearing.trial.defense { expect hearing.play(move) is :entered | :upheld }
   _ = hearing.hear_the_beadle()
   expect hearing.clears_the_goose() and hearing.minutes_left > 0
 }
@@ -24,20 +24,20 @@ test "the scripted defense wins with time to spare, and each of its objections i
 test "before Christmas, an advocate who first asks everything can still win, and has to object" {
   var hearing = Hearing(trials[each(lady_day..christmas)])
   for at in 0..hearing.record.entries.size {
-    expect hearing.play(:ask(at)) == :answered
-    expect hearing.play(:press(at)) is :answered | :refused(:not_an_eyewitness)
+    expect hearing.play(:ask(at)) == :entered
+    expect hearing.play(:press(at)) is :entered | :refused(:not_an_eyewitness)
   }
 
   expect not hearing.clears_the_goose()
   for move in hearing.trial.defense.filter(move => move is :object(_, _) | :call(_)) {
-    expect hearing.play(move) == if move is :call(_) { :answered } else { :upheld }
+    expect hearing.play(move) == if move is :call(_) { :entered } else { :upheld }
   }
 
   _ = hearing.hear_the_beadle()
   expect hearing.clears_the_goose()
 }
 
-fn everyone(trial: Trial) -> List<Testimony> { trial.testimony + trial.waiting }
+fn everyone(trial: Trial) -> List<Testimony> { trial.openings + trial.waiting }
 
 // Otherwise a ruling could rest on a witness who has been thrown out, or whom nobody can press.
 test "whoever spoils another's view is a sound eyewitness" {
@@ -96,7 +96,7 @@ test "an answer names the person whom it's traced to, and nobody else" {
 test "a rumor's teller isn't in court" {
   trial = trials[each(0..trials.size)]
   for given in everyone(trial) {
-    expect not trial.testimony.any(other => given.basis == :rumor(other.statement.witness))
+    expect not trial.openings.any(other => given.basis == :rumor(other.statement.witness))
   }
 }
 
@@ -180,7 +180,7 @@ test "once everyone has been asked, each count has the sources that their answer
 
   which = each(0..trials.size)
   var hearing = Hearing(trials[which])
-  for at in 0..hearing.record.entries.size { expect hearing.play(:ask(at)) == :answered }
+  for at in 0..hearing.record.entries.size { expect hearing.play(:ask(at)) == :entered }
   expect List.filled_by(trials[which].counts.size, count => verdict.weigh(hearing.record, count))
     == answer_key[which]
 }
@@ -193,9 +193,9 @@ const pudding = 1
 // Christmas with no clock, once these witnesses have been called and all but `spared` questioned.
 fn christmas_with(called: [Villager], spared: Size? = none) -> Hearing {
   var hearing = Hearing(Trial { ..trials[christmas], minutes: 1000 })
-  for witness in called { expect hearing.play(:call(witness)) == :answered }
+  for witness in called { expect hearing.play(:call(witness)) == :entered }
   for at in 0..hearing.record.entries.size {
-    expect hearing.play(:ask(at)) == :answered
+    expect hearing.play(:ask(at)) == :entered
     if at != spared { _ = hearing.play(:press(at)) }
   }
 
@@ -206,7 +206,7 @@ const in_the_porch: List<Villager> = [:carrier, :doctor, :thatcher, :peddler]
 
 test "at Christmas four people wait, and there isn't time to call them and ask everything" {
   trial = trials[christmas]
-  expect trial.testimony.size >= 12
+  expect trial.openings.size >= 12
   expect trial.waiting.map(given => given.statement.witness) == in_the_porch
 
   // The last move would be a question, which may be begun in the last minute but no later.
@@ -226,7 +226,7 @@ test "however long it took, Christmas can't be won without Dr Fenn, or once Miss
   _ = hearing.hear_the_beadle()
   expect verdict.weigh(hearing.record, pudding)
     == Finding { accusers: [:teacher, :vicar], defenders: [] }
-  expect hearing.trial.testimony.all(
+  expect hearing.trial.openings.all(
     given => given.statement.count != pudding or given.statement.side == :accusing
   )
 }
@@ -245,13 +245,13 @@ test "Old Nat never survives the Beadle, and Dr Fenn does unless Miss Larch is p
 
   // In the order that they were called, as read from their answers.
   answer_key: List<Ground?> = [none, if is_pressed { :blind } else { none }, :stale, none]
-  called = hearing.record.entries[hearing.trial.testimony.size..]
+  called = hearing.record.entries[hearing.trial.openings.size..]
   expect called.map(entry => entry.strike?.ground) == answer_key
 }
 
 test "the warning about Miss Larch comes before she can be pressed" {
   trial = trials[christmas]
   expect trial.scene.contains("windows")
-    and trial.testimony[larch].statement.words.contains("windows")
-  expect trial.testimony[larch].answer.contains("The Beadle particularly hopes")
+    and trial.openings[larch].statement.words.contains("windows")
+  expect trial.openings[larch].answer.contains("The Beadle particularly hopes")
 }

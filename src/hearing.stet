@@ -10,7 +10,11 @@ pub const question_minutes = 1
 pub const call_minutes = 3
 pub const objection_minutes = 5
 
-pub type Outcome = answered | upheld | overruled | refused(Refusal)
+pub type Outcome =
+  | entered  // An answer, or a called witness's statement, has gone into the record.
+  | upheld
+  | overruled
+  | refused(Refusal)
 
 // Why a move can't be made at all. A number is the position of the statement that it was about.
 pub type Refusal =
@@ -30,12 +34,8 @@ pub type Hearing {
   pub readonly has_beadle_spoken: Bool = false,
 }
   // The opening statements come first, and then those of witnesses who were waiting.
-  claim @testimony.size >= @trial.testimony.size and every at, given in @testimony {
-    if at < @trial.testimony.size {
-      given == @trial.testimony[at]
-    } else {
-      @trial.waiting.has(given)
-    }
+  claim @testimony.size >= @trial.openings.size and every at, given in @testimony {
+    if at < @trial.openings.size { given == @trial.openings[at] } else { @trial.waiting.has(given) }
   }
   // The record has nothing in it that the witnesses wouldn't say.
   claim @record.entries.size == @testimony.size and every at, entry in @record.entries {
@@ -47,15 +47,15 @@ pub type Hearing {
 
 pub fn Hearing.new(take trial: Trial) -> Hearing {
   claim result.trial == trial and result.minutes_left == trial.minutes
-  claim result.testimony == trial.testimony and not result.has_beadle_spoken
+  claim result.testimony == trial.openings and not result.has_beadle_spoken
   claim every entry in result.record.entries {
     entry.basis is none and entry.particulars is none and entry.strike is none
   }
 
-  record = Record(trial.testimony.map(testimony => testimony.statement))
+  record = Record(trial.openings.map(testimony => testimony.statement))
   Hearing {
     minutes_left: trial.minutes,
-    testimony: trial.testimony,
+    testimony: trial.openings,
     trial: Frozen.of(trial),
     record,
   }
@@ -63,7 +63,7 @@ pub fn Hearing.new(take trial: Trial) -> Hearing {
 
 // Returns the position of this witness's statement, if they have been called.
 pub fn Hearing.find_called(self, witness: Villager) -> Size? {
-  for at in @trial.testimony.size..@record.entries.size {
+  for at in @trial.openings.size..@record.entries.size {
     if @record.entries[at].statement.witness == witness { return at }
   }
 
@@ -82,7 +82,7 @@ fn Hearing.find_waiting(self, witness: Villager) -> Size? {
 
 pub spec fn Hearing.is_outside(self, witness: Villager) -> Bool {
   (any given in @trial.waiting { given.statement.witness == witness })
-    and every at in @trial.testimony.size..@record.entries.size {
+    and every at in @trial.openings.size..@record.entries.size {
       @record.entries[at].statement.witness != witness
     }
 }
@@ -217,11 +217,11 @@ fn Hearing.hear(edit self, move: Move, counsel: Counsel) -> Outcome {
     }
   }
 
-  :answered
+  :entered
 }
 
 // One of the Beadle's moves, and the record as it left it.
-pub data Step { move: Move, record: Record }
+pub data BeadleMove { move: Move, record: Record }
 
 // Each of the Beadle's moves fills one of these in, so his turn comes to an end.
 spec fn blanks(entry: Entry) -> Int {
@@ -231,7 +231,7 @@ spec fn blanks(entry: Entry) -> Int {
 }
 
 // Ends the hearing with the Beadle's turn, and returns what he did.
-pub fn Hearing.hear_the_beadle(edit self) -> List<Step> {
+pub fn Hearing.hear_the_beadle(edit self) -> List<BeadleMove> {
   require not @has_beadle_spoken
   claim terminates
   claim never panics except ["deep recursion"]
@@ -254,7 +254,7 @@ pub fn Hearing.hear_the_beadle(edit self) -> List<Step> {
   // Whatever still stands for the goose has been fully questioned, and is open to no objection.
   claim beadle.has_nothing_to_ask(@record) and beadle.has_no_objection(@record)
 
-  var steps = List<Step>()
+  var turn = List<BeadleMove>()
   while beadle.next_move(@record) is some(move) {
     invariant self == Hearing { ..old self, record: @record }
     invariant (old @record).leads_to(@record)
@@ -271,11 +271,11 @@ pub fn Hearing.hear_the_beadle(edit self) -> List<Step> {
         and blanks(@record.entries[at]) < blanks(earlier[at])
     }
 
-    steps.push(Step { move, record: @record })
+    turn.push(BeadleMove { move, record: @record })
   }
 
   @has_beadle_spoken = true
-  steps
+  turn
 }
 
 pub spec fn after_the_beadle(before: Hearing) -> Hearing {

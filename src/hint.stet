@@ -85,11 +85,11 @@ fn renumbered(hearing: Hearing, move: Move) -> Move? {
 // The advocate may have called other witnesses than the script does, or in another order. Returns
 // none for the statement of somebody who is still outside.
 fn position_now(hearing: Hearing, planned: Size) -> Size? {
-  openings = hearing.trial.testimony.size
-  if planned < openings { return planned }
+  first_called = hearing.trial.openings.size
+  if planned < first_called { return planned }
 
   calls = hearing.trial.defense.filter(move => move is :call(_))
-  :call(witness) = calls[planned - openings] else panic("only calls were kept")
+  :call(witness) = calls[planned - first_called] else panic("only calls were kept")
   hearing.find_called(witness)
 }
 

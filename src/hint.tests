@@ -121,7 +121,7 @@ type Streak = Int where 0 <= it <= 8
 test "following the goose wins every trial" {
   var hearing = Hearing(docket.trials[each(0..docket.trials.size)])
   while next_move(hearing, hearing.trial.defense) is some(move) {
-    expect hearing.play(move) is :answered | :upheld
+    expect hearing.play(move) is :entered | :upheld
   }
 
   expect hint_without_undo(hearing).contains("You can rest your case.")
@@ -165,16 +165,16 @@ test "she goes by the number that a called witness really has" {
   var trial = invented.script([], visitors)
   trial.defense = [:call(:baker), :ask(0), :object(0, :guesswork)]
   var hearing = Hearing(trial)
-  expect hearing.play(:call(:postmistress)) == :answered
+  expect hearing.play(:call(:postmistress)) == :entered
   expect next_move(hearing, trial.defense) == :call(:baker)
-    and hearing.play(:call(:baker)) == :answered
-  expect next_move(hearing, trial.defense) == :ask(1) and hearing.play(:ask(1)) == :answered
+    and hearing.play(:call(:baker)) == :entered
+  expect next_move(hearing, trial.defense) == :ask(1) and hearing.play(:ask(1)) == :entered
   expect next_move(hearing, trial.defense) == :object(1, :guesswork)
 }
 
 test "she and the model follow a plan whose first call isn't the one that it questions" {
   var trial = docket.trials[christmas]
-  first_called = trial.testimony.size
+  first_called = trial.openings.size
   trial.defense.retain(move => move != :call(:doctor))
   trial.defense.insert(0, :call(:doctor))
   for edit move in trial.defense {
@@ -218,7 +218,7 @@ test "whatever was done before, she warns exactly when doing as she says would l
     if rested.clears_the_goose() { break }
 
     :play(move) | :start_over(some(move)) = consult(hearing, :spent) else break
-    expect hearing.play(move) is :answered | :upheld
+    expect hearing.play(move) is :entered | :upheld
   }
 
   _ = hearing.hear_the_beadle()

@@ -68,7 +68,7 @@ test "a judgment quotes all that's still in the record, and nothing else" (
   trial.minutes = 7 * steps.size
   var hearing = Hearing(trial)
   for (number, objection) in steps {
-    at = Int(number) % trial.testimony.size
+    at = Int(number) % trial.openings.size
     _ = hearing.play(:ask(at))
     _ = hearing.play(:press(at))
     if objection is some(ground) { _ = hearing.play(:object(at, ground)) }

@@ -103,7 +103,7 @@ test "an overruled objection can be made again on the right ground" {
   expect record.entries[0].strike == Strike { ground: :guesswork, objector }
 }
 
-fn Record.standing(self) -> List<Bool> { List.filled_by(@entries.size, at => @stands(at)) }
+fn Record.which_stand(self) -> List<Bool> { List.filled_by(@entries.size, at => @stands(at)) }
 
 test "a strike topples the whole chain that's built on it, and nothing else" {
   var record = unquestioned(5)
@@ -114,7 +114,7 @@ test "a strike topples the whole chain that's built on it, and nothing else" {
   record.note_basis(4, :repeated(0))
 
   expect record.object(1, :hearsay, :advocate)
-  expect record.standing() == [true, false, false, false, true]
+  expect record.which_stand() == [true, false, false, false, true]
 }
 
 test "a statement falls as soon as it's shown to be built on one that was struck earlier" {
@@ -122,8 +122,8 @@ test "a statement falls as soon as it's shown to be built on one that was struck
   record.note_basis(0, :guessed)
   record.note_basis(2, :repeated(1))
   expect record.object(0, :guesswork, :advocate)
-  expect record.standing() == [false, true, true]
+  expect record.which_stand() == [false, true, true]
 
   record.note_basis(1, :reasoned(0))
-  expect record.standing() == [false, false, false]
+  expect record.which_stand() == [false, false, false]
 }

@@ -34,7 +34,7 @@ test "the game opens with the grounds and the statements" {
   _ = start(edit out)
   shown = text_of(out)
   for ground in Ground.all { expect shown.contains("{ground.name} {ground.meaning}") }
-  for given in docket.trials[lady_day].testimony { expect shown.contains(given.statement.words) }
+  for given in docket.trials[lady_day].openings { expect shown.contains(given.statement.words) }
 }
 
 test "each command that only reads, and each mistake, gets its own reply" {

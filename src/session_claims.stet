@@ -59,7 +59,7 @@ spec fn answers_and_strikes_are_asked_for(
 
 // Nobody comes in from outside unless this line calls them.
 spec fn witnesses_enter_only_when_called(before: Session, after: Session, order: Command?) -> Bool {
-  every at in after.hearing.trial.testimony.size..after.hearing.record.entries.size {
+  every at in after.hearing.trial.openings.size..after.hearing.record.entries.size {
     (order is not some(:again | :next | :next_trial) and at < before.hearing.record.entries.size)
       or order == :move(:call(after.hearing.record.entries[at].statement.witness))
       or after == before

@@ -31,14 +31,14 @@ pub data Trial {
   scene: Text,
   minutes: Size,
   counts: List<Count>,
-  testimony: List<Testimony> = [],  // The opening statements.
-  waiting: List<Testimony> = [],    // What those outside would say for the goose.
+  openings: List<Testimony> = [],  // The statements that are in the record from the start.
+  waiting: List<Testimony> = [],   // What those outside would say for the goose.
   // One way to clear the goose of every count. Its own calls decide how statements are numbered.
   defense: List<Move> = [],
   epilogue: Text,  // What really happened, which is told after an acquittal.
 }
-  where (every at, given in testimony { given.fits(at, counts.size) }) and every given in waiting {
-    given.fits(testimony.size, counts.size) and given.statement.side == :defending
+  where (every at, given in openings { given.fits(at, counts.size) }) and every given in waiting {
+    given.fits(openings.size, counts.size) and given.statement.side == :defending
   }
 
 // Testimony has to bear on a count of the charge, and can be built only on an earlier statement.
@@ -49,14 +49,14 @@ pub fn Testimony.fits(self, at: Size, count_total: Size) -> Bool {
 
 // Returns the new statement's position, for later testimony to build on.
 pub fn Trial.add(edit self, take testimony: Testimony) -> Size {
-  require testimony.fits(@testimony.size, @counts.size)
+  require testimony.fits(@openings.size, @counts.size)
 
-  @testimony.push(testimony)
-  @testimony.size - 1
+  @openings.push(testimony)
+  @openings.size - 1
 }
 
 pub fn Trial.add_waiting(edit self, take testimony: Testimony) {
-  require testimony.fits(@testimony.size, @counts.size) and testimony.statement.side == :defending
+  require testimony.fits(@openings.size, @counts.size) and testimony.statement.side == :defending
 
   @waiting.push(testimony)
 }

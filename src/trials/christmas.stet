@@ -329,7 +329,7 @@ pub fn script() -> Trial {
     },
   })
 
-  jem = trial.testimony.size  // He is the first to be called.
+  jem = trial.openings.size  // He is the first to be called.
   trial.defense = [
     :ask(baker),
     :ask(tuck),
