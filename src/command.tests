@@ -1,10 +1,10 @@
-import ./helpers { lady_day }
+import ./helpers { lady_day, unwrapped }
 import ./refusal { advice_for }
 import ./session { open_at, say }
 
 // The words that are left once "I ... my case" is taken off the ends of a line.
 fn without_formalities(line: Str) -> Text {
-  var bare = line.words().list().join(" ")
+  var bare = unwrapped(line)
   for ending in [" my case", " the case", " case"] { bare = copy bare.trim_suffix(ending) }
   bare.trim_prefix("i ")
 }
