@@ -81,9 +81,9 @@ These hold for any trial, in any order of play. The proofs take a script's facts
 before the sentences are put on the page.
 
 **The verdict.** A count's sources are exactly the people to whom its surviving statements trace back,
-each counted once. It takes a lead of two to prove a count, so one source never convicts her.
-Rewriting the statements that are out changes no count. Each tally, conclusion and verdict follows
-that rule, and the penalties are exactly those of the proved counts.
+each counted once. It takes a lead of two to prove a count, so one source never convicts her, and the
+clerk and the magistrate both go by that. She is found guilty exactly when a count is proved, and the
+penalties chosen are those of the proved counts. Rewriting the statements that are out changes no count.
 
 **The record.** An objection to a statement in the record is upheld exactly when its ground applies to
 what has been brought out. A statement is out exactly when it was struck, or is known to be built on
